@@ -1,0 +1,119 @@
+import ./noise { Noise, quiet }
+import ./protocol { round_trip_ticks }
+import ./tone { pitch_count }
+
+// No two letters are alike, so one that's doubled or skipped always shows.
+const alphabet = "abcdefghijklmnopqrstuvwxyzABCDEFGHIJKLMNOPQRSTUVWXYZ0123456789àéîõü♥"
+const high = Tone { pitch: 10, width: :medium }
+const storm = Spectrum { pitches: [:crackle; pitch_count] }
+
+fn Call.pass(edit self, ticks: Int, noise: Spectrum) {
+  for _ in 0..ticks { @tick(noise) }
+}
+
+fn connected() -> Call {
+  var call = Call.new(alphabet.char_list())
+  call.pass(round_trip_ticks, quiet)
+  call
+}
+
+fn crackle_on(tone: Tone) -> Spectrum {
+  var spectrum = quiet
+  spectrum.pitches[tone.pitch] = :crackle
+  spectrum
+}
+
+test "a quiet line delivers the letter, four letters to a round trip" {
+  var call = Call.new("Dearest Ada".char_list())
+  call.pass(8 + 8 + 8 + 3, quiet)
+  expect call.far.received == "Dearest ".char_list() and not call.is_delivered()
+  call.tick(quiet)
+  expect call.is_delivered() and call.time() == 2.8s
+}
+
+test "a wider tone carries more" {
+  (width, letters) = each((tone.Width.medium, 12), (tone.Width.wide, 20))
+  var call = connected()
+  call.ask_for(Tone { pitch: 6, width })
+  call.pass(2 * round_trip_ticks, quiet)
+  expect call.far.received.size == letters
+}
+
+test "a lost reply causes a retry, which doubles nothing" {
+  var call = connected()
+  call.pass(4, quiet)
+  call.pass(4, storm)
+  expect call.outbound?.content == :text(0, "abcd".char_list())
+  call.pass(12, quiet)
+  expect call.far.received == "abcdefgh".char_list()
+}
+
+test "a dodge announced a round trip before the noise works, whatever was crossing" {
+  var call = connected()
+  call.pass(each(0..8), quiet)
+  call.ask_for(high)
+  call.pass(round_trip_ticks, quiet)
+  expect call.near.tone == high and call.far.tone == high
+
+  before = call.far.received.size
+  call.pass(round_trip_ticks, crackle_on(meeting_tone))
+  expect call.far.received.size == before + 12
+}
+
+test "a late dodge leaves the ends apart, until each has waited out the silence" {
+  clear_ticks = each(4..8)
+  var call = connected()
+  call.ask_for(high)
+  call.pass(clear_ticks, quiet)
+  call.pass(8 - clear_ticks, crackle_on(meeting_tone))
+  expect call.near.tone == meeting_tone and call.far.tone == high
+
+  call.pass(20, quiet)
+  expect call.near.is_searching() and call.far.tone == high
+  call.tick(quiet)
+  expect call.far.tone == meeting_tone
+  call.pass(2 * round_trip_ticks, quiet)
+  expect not call.near.is_searching()
+}
+
+test "a dodge that's later still moves neither end, and is tried again" {
+  clear_ticks = each(0..4)
+  var call = connected()
+  call.ask_for(high)
+  call.pass(clear_ticks, quiet)
+  call.pass(8 - clear_ticks, crackle_on(meeting_tone))
+  expect call.near.tone == meeting_tone and call.far.tone == meeting_tone
+  call.pass(round_trip_ticks, quiet)
+  expect call.near.tone == high and call.far.tone == high
+}
+
+type Span = Int where 1 <= it <= 30
+type Step = ask(Tone) | calm(Span) | burst(Span) | noisy(Span, Spectrum)
+
+fn Call.take_step(edit self, step: Step) {
+  match step {
+    :ask(tone) => @ask_for(tone)
+    :calm(ticks) => @pass(ticks, quiet)
+    :burst(ticks) => @pass(ticks, storm)
+    :noisy(ticks, noise) => @pass(ticks, noise)
+  }
+}
+
+test "whatever happens, what has arrived is a beginning of the letter" (steps: List<Step>) {
+  var call = Call.new(alphabet.char_list())
+  for step in steps {
+    before = call.far.received.size
+    call.take_step(step)
+    expect call.far.received.size >= before
+    expect call.far.received == alphabet.char_list()[..call.far.received.size]
+  }
+}
+
+test "whatever has happened, eight quiet seconds get the letter going again" (steps: List<Step>) {
+  var call = Call.new(alphabet.repeat(100).char_list())
+  for step in steps.first_items(60) { call.take_step(step) }
+  before = call.far.received.size
+  call.pass(80, quiet)
+  expect call.near.tone == call.far.tone and not call.near.is_searching()
+  expect call.far.received.size > before
+}
