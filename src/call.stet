@@ -8,6 +8,14 @@ import ./tone { Tone, meeting_tone }
 // Something on its way across the line. Noise on any tick of the crossing garbles it.
 pub data Signal<T> { content: T, tone: Tone, ticks_crossed: Size = 0, is_garbled: Bool = false }
 
+// The signal ends its crossing on this tick, unspoiled and on the tone that the listener is on.
+spec fn gets_through<T>(signal: Signal<T>, noise: Spectrum, listener: Tone) -> Bool {
+  signal.ticks_crossed + 1 >= crossing_ticks
+    and not signal.is_garbled
+    and not noise.jams(signal.tone)
+    and signal.tone == listener
+}
+
 // Moves a signal along by one tick, and returns its content if a modem on `listener` hears it now.
 fn cross<T: Copy>(edit line: Signal<T>?, noise: Spectrum, listener: Tone) -> T? {
   var signal = try line.take()
@@ -28,24 +36,80 @@ pub type Call {
   pub readonly inbound: Signal<Reply>? = none,
   pub readonly ticks: Size = 0,
 }
+  // What has arrived is an exact beginning of the letter.
+  claim is_piece_of(@near.letter, 0, @far.received)
+
+  // A piece on the line is a true one, and leaves no gap after what has arrived.
+  claim if @outbound is some(signal) and signal.content is :text(start, letters) {
+    is_piece_of(@near.letter, start, letters) and start <= @far.received.size
+  }
+
+  // The near modem never believes that more has arrived than really has.
+  claim @near.confirmed <= @far.received.size
+  claim if @inbound is some(signal) and signal.content is :received(count) {
+    count <= @far.received.size
+  }
+
+spec fn is_piece_of(letter: [Char], start: Size, piece: [Char]) -> Bool {
+  start + piece.size <= letter.size and every i in 0..piece.size { piece[i] == letter[start + i] }
+}
 
 pub fn Call.new(take letter: List<Char>) -> Call {
+  claim result.near.letter == old letter and result.far.received.is_empty()
+
   var call = Call { near: Near.new(letter), far: Far.new() }
   call.transmit()
   call
 }
 
-pub fn Call.is_delivered(self) -> Bool { @far.received.size == @near.letter.size }
+pub fn Call.is_delivered(self) -> Bool {
+  claim result == (@far.received == @near.letter)
+
+  @far.received.size == @near.letter.size
+}
+
 pub fn Call.time(self) -> Duration { tick_length * @ticks }
 
 // Announces a move. The request talks over any piece of the letter that's still crossing.
 pub fn Call.ask_for(edit self, tone: Tone) {
+  // Asking moves neither modem by itself.
+  claim @far == old @far and @near.tone == old @near.tone
+  claim @near.letter == old @near.letter and @near.silence == old @near.silence
+
   @near.ask_for(tone)
   @transmit()
 }
 
 // Passes one tick with this noise on the line.
 pub fn Call.tick(edit self, noise: Spectrum) {
+  claim @ticks == old @ticks + 1 and @near.letter == old @near.letter
+
+  // Nothing that has arrived is taken back, and a piece that gets through is kept.
+  claim @far.received.size >= old @far.received.size
+  claim if old @outbound is some(signal)
+      and gets_through(signal, noise, old @far.tone)
+      and signal.content is :text(start, letters) {
+    @far.received.size >= start + letters.size
+  }
+
+  // The far modem moves when a request gets through or the silence runs out, and only then.
+  claim if old @outbound is some(signal) and gets_through(signal, noise, old @far.tone) {
+    @far.silence == 0
+      and @far.tone == if signal.content is :request(asked) { asked } else { old @far.tone }
+  } else {
+    @far.silence == min(old @far.silence + 1, silence_ticks)
+      and @far.tone == if @far.silence == silence_ticks { meeting_tone } else { old @far.tone }
+  }
+
+  // So does the near one, with an acknowledgement in place of a request.
+  claim if old @inbound is some(signal) and gets_through(signal, noise, old @near.tone) {
+    @near.silence == 0
+      and @near.tone == if signal.content is :moving(agreed) { agreed } else { old @near.tone }
+  } else {
+    @near.silence == min(old @near.silence + 1, silence_ticks)
+      and @near.tone == if @near.silence == silence_ticks { meeting_tone } else { old @near.tone }
+  }
+
   @ticks += 1
   @near.listen(cross(edit @inbound, noise, @near.tone))
   if cross(edit @outbound, noise, @far.tone) is some(message) {

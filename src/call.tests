@@ -1,4 +1,4 @@
-import ./noise { Noise, quiet }
+import ./noise { quiet, spoils }
 import ./protocol { round_trip_ticks }
 import ./tone { pitch_count }
 
@@ -116,4 +116,25 @@ test "whatever has happened, eight quiet seconds get the letter going again" (st
   call.pass(80, quiet)
   expect call.near.tone == call.far.tone and not call.near.is_searching()
   expect call.far.received.size > before
+}
+
+// Keeps only the noise that leaves this tone alone.
+fn sparing(noise: Spectrum, tone: Tone) -> Spectrum {
+  var spared = noise
+  for pitch in tone.lowest()..=tone.highest() {
+    if spoils(noise.pitches[pitch], tone.width) { spared.pitches[pitch] = :clear }
+  }
+
+  spared
+}
+
+test "noise that leaves the tone alone never spoils a dodge" (moves: List<(Span, Tone, Spectrum)>) {
+  var call = connected()
+  for (wait, target, noise) in moves {
+    spared = sparing(noise, call.near.tone)
+    call.pass(wait, spared)
+    call.ask_for(target)
+    call.pass(round_trip_ticks, spared)
+    expect call.near.tone == target and call.far.tone == target
+  }
 }

@@ -13,6 +13,7 @@ pub type Near {
   pub readonly silence: Silence = silence_ticks,
   ticks_until_turn: Size = 0,
 } where confirmed <= letter.size
+  claim if @silence == silence_ticks { @tone == meeting_tone }
 
 pub fn Near.new(take letter: List<Char>) -> Near { Near { letter } }
 
@@ -46,7 +47,7 @@ pub fn Near.listen(edit self, heard: Reply?) {
 fn Near.hear_nothing(edit self) {
   if @is_searching() { return }
   @silence += 1
-  if @is_searching() {
+  if @silence == silence_ticks {
     @tone = meeting_tone
 
     // The noise has moved on since the player chose that tone.
