@@ -4,7 +4,8 @@ import random
 import ./noise { Noise, Spectrum, quiet }
 import ./tone { pitch_count }
 
-pub type LineNumber = Int where 0 <= it <= 9999
+pub const line_count = 10_000
+pub type LineNumber = Int where 0 <= it < line_count
 
 // Every call begins with this much quiet, for the modems to meet and the player to look ahead.
 pub const opening_ticks = 35
