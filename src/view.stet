@@ -1,11 +1,11 @@
 // What the screen shows, and what each key does.
 import extra/term_ui as ui
-import extra/tui { Key, Run, Style }
+import extra/tui { Key, Run }
 import ./game { Game }
+import ./noise { Noise }
+import ./palette { faint, far_style, noise_glyph, noise_style, strong }
 import ./protocol { tick_length }
-
-const title_style = Style { color: :magenta, bold: true }
-const faint = Style { dim: true }
+import ./scope
 
 // This runs again after every key or timer, so the game is changed only inside a handler.
 pub fn show(edit game: Game) {
@@ -14,7 +14,8 @@ pub fn show(edit game: Game) {
   if ui.is_pressed(:char('q')) { ui.quit() }
 
   header(game)
-  ui.label("Aiming at {game.aim}. You are on {game.call.near.tone}.")
+  ui.canvas(height: :fixed(scope.rows), (edit frame) => scope.draw(edit frame, game))
+  legend()
   letter_so_far(game)
   key_help([("↑↓", "aim"), ("←→", "width"), ("Space", "announce"), ("q", "quit")])
 }
@@ -31,19 +32,33 @@ fn is_any_pressed(keys: [Key]) -> Bool { keys.any(key => ui.is_pressed(key)) }
 
 fn header(game: Game) {
   ui.row(gap: 2, padding: (1, 0), () => {
-    ui.label("STAY ON THE LINE", style: title_style)
+    ui.label("STAY ON THE LINE", style: far_style)
     ui.label("line {game.line}", style: faint)
     ui.spacer()
     ui.label("{game.call.far.received.size} of {game.call.near.letter.size} letters")
-    ui.label(stopwatch(game.call.time()), style: Style { bold: true })
+    ui.label(stopwatch(game.call.time()), style: strong)
   })
+}
+
+fn legend() {
+  entries = [(Noise.hiss, "a wide tone"), (:hum, "medium too"), (:crackle, "them all")]
+  ui.row(
+    gap: 2,
+    padding: (1, 0),
+    () => for (noise, victims) in entries {
+      ui.styled_text([
+        Run { text: noise_glyph(noise).repeat(2), style: noise_style(noise) },
+        Run { text: " jams {victims}", style: faint },
+      ])
+    },
+  )
 }
 
 // Shows as much of the end of the received text as there's room for.
 fn letter_so_far(game: Game) {
   ui.panel("What Mabel has received", height: :fill, padding: (1, 0), border_style: faint, () => {
     ui.canvas((edit frame) => {
-      runs = [Run { text: game.received_text() }, Run { text: "▌", style: title_style }]
+      runs = [Run { text: game.received_text() }, Run { text: "▌", style: far_style }]
       rows = tui.wrap(runs, frame.columns)
       for index, row in rows.last_items(frame.rows) { frame.put_row(0, index, row) }
     })
@@ -55,7 +70,7 @@ fn key_help(keys: [(Str, Str)]) {
     gap: 3,
     padding: (1, 0),
     () => for (key, action) in keys {
-      ui.styled_text([Run { text: key, style: Style { bold: true } }, Run { text: " {action}" }])
+      ui.styled_text([Run { text: key, style: strong }, Run { text: " {action}" }])
     },
   )
 }
