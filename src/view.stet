@@ -2,6 +2,7 @@
 import extra/term_ui as ui
 import extra/tui { Key, Run }
 import ./game { Game }
+import ./link
 import ./noise { Noise }
 import ./palette { faint, far_style, noise_glyph, noise_style, strong }
 import ./protocol { tick_length }
@@ -16,6 +17,8 @@ pub fn show(edit game: Game) {
   header(game)
   ui.canvas(height: :fixed(scope.rows), (edit frame) => scope.draw(edit frame, game))
   legend()
+  ui.canvas(height: :fixed(1), (edit frame) => link.draw_wire(edit frame, game.call))
+  ui.styled_text([link.status(game.call, game.aim)], align: :center)
   letter_so_far(game)
   key_help([("↑↓", "aim"), ("←→", "width"), ("Space", "announce"), ("q", "quit")])
 }

@@ -1,0 +1,69 @@
+import ./noise { Spectrum, quiet }
+import ./tone { Tone, pitch_count }
+
+const high = Tone { pitch: 10, width: :medium }
+const storm = Spectrum { pitches: [:crackle; pitch_count] }
+
+fn Call.run_for(edit self, ticks: Int, noise: Spectrum) {
+  for _ in 0..ticks { @tick(noise) }
+}
+
+fn connected() -> Call {
+  var call = Call.new("Dearest Mabel, it is past midnight".char_list())
+  call.run_for(round_trip_ticks, quiet)
+  call
+}
+
+fn wire(call: Call) -> Text {
+  var frame = Frame.new((38, 1))
+  draw_wire(edit frame, call)
+  frame.text().trim()
+}
+
+test "a piece crosses the wire, and its reply comes back" {
+  var call = connected()
+  expect wire(call) == "you » Dear »──────────────── Mabel"
+  call.run_for(3, quiet)
+  expect wire(call) == "you ────────────────» Dear » Mabel"
+  call.run_for(1, quiet)
+  expect wire(call) == "you ───────────────« go on « Mabel"
+  call.run_for(3, storm)
+  expect wire(call) == "you « #~^*# «─────────────── Mabel"
+}
+
+test "the status follows a good move, which is never called a split" {
+  var call = Call.new("Dearest Mabel, it is past midnight".char_list())
+  expect status(call, meeting_tone).text == "Screeching for Mabel on 1800 Hz..."
+  call.run_for(round_trip_ticks, quiet)
+  expect status(call, high).text == "Press Space to announce 2600 Hz medium."
+  call.ask_for(high)
+  for _ in 0..round_trip_ticks {
+    expect status(call, high).text == "Asking Mabel to move to 2600 Hz medium..."
+    call.tick(quiet)
+  }
+
+  expect status(call, high).text == "Sending on 2600 Hz medium, 12 letters at a time."
+}
+
+test "the status says whether a late dodge was lost going out or coming back" {
+  (clear_ticks, expected) = each(
+    (3, "JAMMED! Your move isn't getting through. Back to 1800 Hz in 2.0s."),
+    (4, "SPLIT! Mabel is on 2600 Hz medium. She goes back to 1800 Hz in 2.4s."),
+  )
+  var call = connected()
+  call.ask_for(high)
+  call.run_for(clear_ticks, quiet)
+  call.run_for(5 - clear_ticks, storm)
+  expect status(call, high).text == expected
+}
+
+test "in a long storm Mabel gives up first, and then the player does" {
+  var call = connected()
+  call.ask_for(high)
+  call.run_for(round_trip_ticks, quiet)
+  call.run_for(21, storm)
+  expect status(call, high).text
+    == "SPLIT! Mabel is on 1800 Hz narrow. You go back to 1800 Hz in 0.4s."
+  call.run_for(4, storm)
+  expect status(call, high).text == "Screeching for Mabel on 1800 Hz..."
+}
