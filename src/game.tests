@@ -12,10 +12,46 @@ test "aiming sends nothing until it's announced" {
   expect game.call.far.tone == game.aim and game.call.near.tone == game.aim
 }
 
-test "the clock stops when the last letter arrives" {
+fn Game.finish(edit self) {
+  while @phase is :live { @tick() }
+}
+
+test "the call ends, and the clock stops, when the last letter arrives" {
   var game = Game.new(each(0..3))
-  while game.received_text() != Text.from_chars(letter_for(game.line)) { game.tick() }
+  game.finish()
   time = game.call.time()
   game.pass(10)
-  expect game.call.time() == time
+  game.hang_up()
+  expect game.phase == :delivered and game.call.time() == time
+  expect game.received_text() == Text.from_chars(letter_for(game.line))
+}
+
+test "a call that's been hung up can't be resumed" {
+  var game = Game.new(0)
+  game.pass(20)
+  game.hang_up()
+  game.pause()
+  game.resume()
+  game.pass(20)
+  expect game.phase == :hung_up and game.received_text() == "Dearest " and game.call.time() == 2s
+}
+
+test "a redial keeps the best time, and a hang-up doesn't count as one" {
+  var game = Game.new(0)
+  game.pass(20)
+  game.hang_up()
+  game = game.redialed()
+  expect game.time_to_beat is none and game.call.ticks == 0
+
+  var times = List<Duration>()
+  for width in [tone.Width.narrow, :medium, :narrow] {
+    game.aim = Tone { pitch: 6, width }
+    game.announce()
+    game.finish()
+    times.push(game.call.time())
+    game = game.redialed()
+    expect game.time_to_beat == times.min()
+  }
+
+  expect times[1] < times[0] and times[2] == times[0]
 }

@@ -8,6 +8,7 @@ import terminal
 import extra/term_ui as ui
 import ./bands { LineNumber, line_count }
 import ./game { Game }
+import ./report
 import ./view
 
 // Steer a modem's tone around the noise, and get a love letter down a terrible line.
@@ -40,6 +41,9 @@ fn main() -> u8 {
     return io.report(1, "stay-on-the-line: can't use the terminal: {e}")
   }
 
+  // The full screen has gone, so this leaves the call where it can still be read.
+  Console.print(game.received_text())
+  Console.print(report.outcome(game))
   match ending {
     :quit => 0
     :interrupted => 130  // as a shell reports Ctrl-C

@@ -13,7 +13,7 @@ with Env = FakeEnv.new(),
 test "q quits, and the terminal is put back" {
   // If the q were lost, the program would rightly keep running.
   run_as_written()
-  Stdin.after(2s, "q")
+  Stdin.after(2s, "qq")
   expect main() == 0 and Terminal.mode is :normal
   expect Stdout.out.contains("STAY ON THE LINE")
 }
@@ -29,6 +29,27 @@ test "the terminal is put back after SIGTERM" {
   Signals.after(1s, :term)
   _ = main()
   expect Terminal.mode is :normal and Signals.exit_signal == :term
+}
+
+test "however the program is left, it prints the text that arrived and the time" {
+  run_as_written()
+  Env.arguments = ["--line", "0"]
+  match each(0..3) {
+    0 => Stdin.after(2050ms, "qq")
+    1 => Stdin.after(2050ms, "\x03")
+    else => Signals.after(2050ms, :term)
+  }
+
+  _ = main()
+  expect Stdout.out.ends_with(
+    "Dearest \nYou hung up after 0:02.0, with 8 of 575 letters delivered.\n"
+  )
+}
+
+test "a line number that's out of range is refused" {
+  Env.arguments = ["--line", each("10000", "-1", "x")]
+  Stdin.after(1s, "\x03")
+  expect main() == 2
 }
 
 test "it says so if there's no terminal" {

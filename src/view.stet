@@ -1,26 +1,72 @@
 // What the screen shows, and what each key does.
 import extra/term_ui as ui
 import extra/tui { Key, Run }
+import ./bands { line_count }
 import ./game { Game }
 import ./link
 import ./noise { Noise }
 import ./palette { faint, far_style, noise_glyph, noise_style, strong }
 import ./protocol { tick_length }
+import ./report
 import ./scope
 
 // This runs again after every key or timer, so the game is changed only inside a handler.
 pub fn show(edit game: Game) {
-  if ui.every("tick", tick_length) { game.tick() }
-  steer(edit game)
-  if ui.is_pressed(:char('q')) { ui.quit() }
+  match game.phase {
+    :live | :paused => call_screen(edit game)
+    :delivered | :hung_up => ending_screen(edit game)
+  }
+}
+
+fn call_screen(edit game: Game) {
+  is_paused = game.phase is :paused
+  if is_paused {
+    if is_any_pressed([:char('p'), :char(' '), :enter]) { game.resume() }
+  } else {
+    if ui.every("tick", tick_length) { game.tick() }
+    if ui.is_pressed(:char('p')) { game.pause() }
+    steer(edit game)
+  }
+
+  if ui.is_pressed(:char('q')) { game.hang_up() }
 
   header(game)
   ui.canvas(height: :fixed(scope.rows), (edit frame) => scope.draw(edit frame, game))
   legend()
   ui.canvas(height: :fixed(1), (edit frame) => link.draw_wire(edit frame, game.call))
-  ui.styled_text([link.status(game.call, game.aim)], align: :center)
+  if is_paused {
+    ui.label("ON HOLD. Press p to go on.", style: strong, align: :center)
+  } else {
+    ui.styled_text([link.status(game.call, game.aim)], align: :center)
+  }
+
   letter_so_far(game)
-  key_help([("↑↓", "aim"), ("←→", "width"), ("Space", "announce"), ("q", "quit")])
+  key_help([
+    ("↑↓", "aim"),
+    ("←→", "width"),
+    ("Space", "announce"),
+    ("p", "pause"),
+    ("q", "hang up"),
+  ])
+}
+
+// No key that's used to steer does anything here, since the call may end in the middle of a dodge.
+fn ending_screen(edit game: Game) {
+  header(game)
+  ui.column(height: :fill, gap: 1, padding: (1, 1), () => {
+    ui.label(report.outcome(game), style: strong, align: :center)
+    ui.panel("What Mabel received", padding: (1, 0), border_style: far_style, () => {
+      ui.text(game.received_text())
+    })
+
+    ui.text("Mabel: \"{report.answer(game)}\"", style: far_style, align: :center)
+    if report.comparison(game) is some(comparison) { ui.label(comparison, align: :center) }
+  })
+
+  key_help([("r", "redial this line"), ("n", "try the next line"), ("q", "quit")])
+  if ui.is_pressed(:char('r')) { game = game.redialed() }
+  if ui.is_pressed(:char('n')) { game = Game.new((game.line + 1) % line_count) }
+  if ui.is_pressed(:char('q')) { ui.quit() }
 }
 
 fn steer(edit game: Game) {
@@ -39,7 +85,7 @@ fn header(game: Game) {
     ui.label("line {game.line}", style: faint)
     ui.spacer()
     ui.label("{game.call.far.received.size} of {game.call.near.letter.size} letters")
-    ui.label(stopwatch(game.call.time()), style: strong)
+    ui.label(report.stopwatch(game.call.time()), style: strong)
   })
 }
 
@@ -76,9 +122,4 @@ fn key_help(keys: [(Str, Str)]) {
       ui.styled_text([Run { text: key, style: strong }, Run { text: " {action}" }])
     },
   )
-}
-
-fn stopwatch(time: Duration) -> Text {
-  tenths = time.ms() / 100
-  "{tenths / 600}:{(tenths / 10 % 60).zero_pad(2)}.{tenths % 10}"
 }

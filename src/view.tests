@@ -44,8 +44,49 @@ test "the arrows or WASD aim, and Space or Enter announces" {
   expect player.game.call.far.tone == Tone { pitch: 8, width: :medium }
 }
 
-test stopwatch {
-  0s     => "0:00.0"
-  59.9s  => "0:59.9"
-  605.1s => "10:05.1"
+test "p holds the call, and nothing can be announced meanwhile" {
+  var player = Player.new()
+  player.wait(10)
+  player.press("p{up}")
+  player.wait(10)
+  expect player.screen().contains("ON HOLD") and player.game.call.ticks == 10
+  player.press(each("p", " "))
+  player.wait(10)
+  expect player.game.call.ticks == 20 and player.game.call.far.tone == tone.meeting_tone
+}
+
+test "q hangs up and shows what arrived, and a second q quits" {
+  var player = Player.new()
+  player.wait(20)
+  player.press("q")
+  expect player.screen().contains("You hung up after 0:02.0")
+  expect player.screen().contains("│ Dearest  ")
+  player.press(" \rwasdp{up}")
+  expect player.game.phase == :hung_up and not player.session.has_quit()
+  player.press("q")
+  expect player.session.has_quit()
+}
+
+test "r dials the same line again, and n dials the next" {
+  (key, line) = each(("r", 9999), ("n", 0))
+  var player = Player.new()
+  player.game = Game.new(9999)
+  player.wait(20)
+  player.press("q{key}")
+  player.wait(3)
+  expect player.game.line == line and player.game.call.ticks == 3
+}
+
+// The words inside the panel, whichever rows they were wrapped onto.
+fn panel_words(screen: Str) -> Text {
+  rows = screen.lines().filter(line => line.trim().starts_with("│"))
+  rows.join(" ").replace("│", " ").words().list().join(" ")
+}
+
+test "a delivered letter is shown whole, with its time" {
+  var player = Player.new()
+  player.game = Game.new(each(0..3))
+  while player.game.phase is :live { player.game.tick() }
+  expect panel_words(player.screen()) == Text.from_chars(player.game.call.near.letter)
+  expect player.screen().contains("Delivered in {report.stopwatch(player.game.call.time())}")
 }
