@@ -5,7 +5,7 @@ import ./letters { letter_for }
 import ./noise { Spectrum }
 import ./tone { Tone, meeting_tone }
 
-pub type Phase = live | paused | delivered | hung_up
+pub type Phase = undialed | live | paused | delivered | hung_up
 
 pub type Game {
   pub readonly line: LineNumber,
@@ -20,6 +20,13 @@ pub type Game {
   claim (@phase is :delivered) == (@call.far.received == @call.near.letter)
 
 pub fn Game.new(line: LineNumber) -> Game { Game { line, call: Call.new(letter_for(line)) } }
+
+// The first call waits for the player to read the instructions.
+pub fn Game.undialed(line: LineNumber) -> Game {
+  var game = Game.new(line)
+  game.phase = :undialed
+  game
+}
 
 // The noise that will be on the line this many ticks from now. Both the screen and the call get
 // their noise from here.
@@ -43,7 +50,7 @@ pub fn Game.pause(edit self) {
 }
 
 pub fn Game.resume(edit self) {
-  if @phase is :paused { @phase = :live }
+  if @phase is :undialed | :paused { @phase = :live }
 }
 
 pub fn Game.hang_up(edit self) {

@@ -36,14 +36,17 @@ fn run_on_screen(edit game: Game) -> ui.Ending {
 
 fn main() -> u8 {
   options = cli.read<Options>("stay-on-the-line") catch e { return cli.report(e) }
-  var game = Game.new(options.line else Random.below(line_count))
+  var game = Game.undialed(options.line else Random.below(line_count))
   ending = run_on_screen(edit game) catch e {
     return io.report(1, "stay-on-the-line: can't use the terminal: {e}")
   }
 
   // The full screen has gone, so this leaves the call where it can still be read.
-  Console.print(game.received_text())
-  Console.print(report.outcome(game))
+  if game.phase is not :undialed {
+    Console.print(game.received_text())
+    Console.print(report.outcome(game))
+  }
+
   match ending {
     :quit => 0
     :interrupted => 130  // as a shell reports Ctrl-C

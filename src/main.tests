@@ -13,6 +13,7 @@ with Env = FakeEnv.new(),
 test "q quits, and the terminal is put back" {
   // If the q were lost, the program would rightly keep running.
   run_as_written()
+  Stdin.after(1s, " ")
   Stdin.after(2s, "qq")
   expect main() == 0 and Terminal.mode is :normal
   expect Stdout.out.contains("STAY ON THE LINE")
@@ -34,16 +35,23 @@ test "the terminal is put back after SIGTERM" {
 test "however the program is left, it prints the text that arrived and the time" {
   run_as_written()
   Env.arguments = ["--line", "0"]
+  Stdin.after(1s, " ")
   match each(0..3) {
-    0 => Stdin.after(2050ms, "qq")
-    1 => Stdin.after(2050ms, "\x03")
-    else => Signals.after(2050ms, :term)
+    0 => Stdin.after(3050ms, "qq")
+    1 => Stdin.after(3050ms, "\x03")
+    else => Signals.after(3050ms, :term)
   }
 
   _ = main()
   expect Stdout.out.ends_with(
     "Dearest \nYou hung up after 0:02.0, with 8 of 575 letters delivered.\n"
   )
+}
+
+test "quitting before dialing reports no call" {
+  run_as_written()
+  Stdin.after(5s, "q")
+  expect main() == 0 and not Stdout.out.contains("letters delivered")
 }
 
 test "a line number that's out of range is refused" {

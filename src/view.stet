@@ -5,17 +5,69 @@ import ./bands { line_count }
 import ./game { Game }
 import ./link
 import ./noise { Noise }
-import ./palette { faint, far_style, noise_glyph, noise_style, strong }
+import ./palette { faint, far_style, near_style, noise_glyph, noise_style, strong }
 import ./protocol { tick_length }
 import ./report
 import ./scope
 
+const min_columns = 72
+const min_rows = 22
+
+const instructions: List<Text> = [
+  "You are Walter, a modem, with a love letter for Mabel and a terrible line to send it down. "
+    + "The noise scrolls in from the right.",
+  "Aim your tone with ↑ and ↓. Widen it with → to carry more letters, or narrow it with ← to "
+    + "slip through faint noise. Then press Space to announce the move.",
+  "The request and her answer both use the tone that you're leaving, so ask early. If the answer "
+    + "is lost, she moves and you don't, and you're left screeching until you both go back to "
+    + "the meeting pitch, ♥.",
+]
+
 // This runs again after every key or timer, so the game is changed only inside a handler.
 pub fn show(edit game: Game) {
   match game.phase {
-    :live | :paused => call_screen(edit game)
+    :undialed => title_screen(edit game)
+    :live | :paused => ui.with_size((columns, rows) => {
+      if columns < min_columns or rows < min_rows {
+        too_small(edit game)
+      } else {
+        call_screen(edit game)
+      }
+    })
     :delivered | :hung_up => ending_screen(edit game)
   }
+}
+
+fn title_screen(edit game: Game) {
+  ui.spacer()
+  ui.column(gap: 1, padding: (3, 0), () => {
+    ui.label("S T A Y   O N   T H E   L I N E", style: far_style, align: :center)
+    logo: List<Run> = [
+      Run { text: "[ WALTER •••• ]", style: near_style },
+      Run { text: "~~~~", style: faint },
+      Run { text: "░░░", style: noise_style(:hiss) },
+      Run { text: "~~~ ♥ ~~~", style: far_style },
+      Run { text: "▓▓▓", style: noise_style(:crackle) },
+      Run { text: "~~~~", style: faint },
+      Run { text: "[ •••• MABEL ]", style: far_style },
+    ]
+
+    ui.styled_text(logo, align: :center)
+    for paragraph in instructions { ui.text(paragraph) }
+    legend()
+  })
+
+  ui.spacer()
+  key_help([("Space", "dial line {game.line}"), ("q", "quit")])
+  if is_any_pressed([:char(' '), :enter]) { game.resume() }
+  if ui.is_pressed(:char('q')) { ui.quit() }
+}
+
+// The player can't dodge noise that isn't on the screen, so the call goes on hold.
+fn too_small(edit game: Game) {
+  ui.text("The call is on hold until the window is at least {min_columns} by {min_rows}.")
+  if game.phase is :live and ui.every("hold", tick_length) { game.pause() }
+  if ui.is_pressed(:char('q')) { game.hang_up() }
 }
 
 fn call_screen(edit game: Game) {

@@ -23,6 +23,12 @@ fn Player.press(edit self, keys: Str) {
   _ = @screen()
 }
 
+// The real event loop draws a frame at each resize, which is when the view learns its new size.
+fn Player.resize(edit self, size: (Int, Int)) {
+  @session.resize(size)
+  _ = @screen()
+}
+
 fn Player.wait(edit self, ticks: Int) {
   for _ in 0..ticks {
     @session.advance(tick_length)
@@ -84,9 +90,47 @@ fn panel_words(screen: Str) -> Text {
 }
 
 test "a delivered letter is shown whole, with its time" {
-  var player = Player.new()
+  var player = Player.new(each((80, 24), (min_columns, min_rows)))
   player.game = Game.new(each(0..3))
   while player.game.phase is :live { player.game.tick() }
   expect panel_words(player.screen()) == Text.from_chars(player.game.call.near.letter)
   expect player.screen().contains("Delivered in {report.stopwatch(player.game.call.time())}")
+}
+
+test "the instructions fit, and the clock doesn't start until Space is pressed" {
+  var player = Player.new((min_columns, min_rows))
+  player.game = Game.undialed(7)
+  player.wait(10)
+  expect player.screen().contains("Space dial line 7") and not player.screen().contains("…")
+  player.press(" ")
+  player.wait(10)
+  expect player.game.call.ticks == 10 and not player.screen().contains("…")
+}
+
+test "a window that's too small puts the call on hold" {
+  var player = Player.new()
+  player.wait(10)
+  player.resize(each((71, 24), (80, 21)))
+  player.wait(10)
+  expect player.screen().contains("at least 72 by 22")
+  player.resize((80, 24))
+  player.wait(10)
+  expect player.screen().contains("ON HOLD") and player.game.call.ticks == 10
+}
+
+test "every screen can be drawn at any size, whatever is pressed" (
+  columns: u8,
+  rows: u8,
+  choices: List<u8>,
+) {
+  var player = Player.new((Int(columns), Int(rows)))
+  player.game = Game.undialed(0)
+  _ = player.screen()
+  for choice in choices.first_items(20) {
+    events = player.session.active_events()
+    player.session.send_event(events[choice % events.size])
+    player.wait(2)
+    expect player.game.call.near.letter.first_items(player.game.call.far.received.size)
+      == player.game.call.far.received
+  }
 }
