@@ -80,6 +80,7 @@ fn is_jammed(call: Call) -> Bool {
 pub fn status(call: Call, aim: Tone) -> Run {
   meeting = "{hertz(meeting_tone.pitch)} Hz"
   if is_split(call) {
+    cry = if call.near.is_searching() { "SCREECH" } else { "SPLIT" }
     (who, wait) = if call.far.tone == meeting_tone {
       ("You go", countdown(call.near.silence))
     } else {
@@ -87,7 +88,7 @@ pub fn status(call: Call, aim: Tone) -> Run {
     }
 
     return Run {
-      text: "SPLIT! Mabel is on {call.far.tone}. {who} back to {meeting} in {wait}.",
+      text: "{cry}! Mabel is on {call.far.tone}. {who} back to {meeting} in {wait}.",
       style: alarm,
     }
   }

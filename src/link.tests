@@ -67,3 +67,12 @@ test "in a long storm Mabel gives up first, and then the player does" {
   call.run_for(4, storm)
   expect status(call, high).text == "Screeching for Mabel on 1800 Hz..."
 }
+
+test "after a late dodge, the player screeches while Mabel is still away" {
+  var call = connected()
+  call.ask_for(high)
+  call.run_for(crossing_ticks, quiet)
+  call.run_for(21, storm)
+  expect status(call, high).text
+    == "SCREECH! Mabel is on 2600 Hz medium. She goes back to 1800 Hz in 0.4s."
+}

@@ -34,7 +34,8 @@ pub fn draw(edit frame: Frame, game: Game) {
   draw_tag(edit frame, far_column, game.call.far.tone, "Mabel", far_style)
   draw_tag(edit frame, near_column, near.tone, " you ", near_style)
   if game.aim != near.tone {
-    draw_tag(edit frame, aim_column, game.aim, "aim", strong)
+    is_doomed = game.noise_in(round_trip_ticks + 1).jams(game.aim)
+    draw_tag(edit frame, aim_column, game.aim, "aim", if is_doomed { alarm } else { strong })
   } else if future[0].jams(near.tone) {
     draw_tag(edit frame, aim_column, near.tone, "×××", alarm)
   }

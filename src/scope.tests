@@ -51,3 +51,18 @@ test "a signal is garbled just when the picture showed noise about to reach its 
     }
   }
 }
+
+fn aim_color(game: Game) -> tui.Color? {
+  var frame = Frame.new((80, rows))
+  draw(edit frame, game)
+  frame.runs()[row_of(game.aim.pitch)].first_where(run => run.text.contains("aim"))?.style.color
+}
+
+test "the aim turns red if the move would land in noise" {
+  var game = Game.new(1)
+  for _ in 0..50 { game.tick() }
+  game.aim = Tone { pitch: 10, width: :narrow }
+  expect aim_color(game) == alarm.color
+  game.aim = Tone { pitch: 2, width: :narrow }
+  expect aim_color(game) == :usual
+}
