@@ -12,3 +12,13 @@
 5. The modems are never lost for good. Once the line is clear, they find each other and the letter goes on.
 6. Only noise that I can see on my tone spoils a signal, and a dodge that's announced in time always works.
 7. However the call ends, I'm shown the text that really arrived and the time that it took.
+
+## Other rules
+- Width is part of a tone. Changing it needs a request too, and a modem hears only a signal of its own pitch and width. The meeting tone is narrow.
+- A request talks over any piece of the letter that's crossing, which is sent again later.
+- A request is repeated until it's acknowledged, and dropped when you go back to the meeting pitch. A second one replaces it, but isn't sent until the first one's round trip is over.
+- The call is over as soon as Mabel has the last letter, without waiting for her reply.
+- The clock counts the game's ticks, so it stands still during a pause. A window that's too small pauses the call.
+- Every line is quiet for its first 3.5 seconds.
+- The best time on a line lasts only while you keep redialing it. Nothing is saved.
+- Leaving by q, Ctrl-C or SIGTERM prints the latest call's text and time. Ctrl-C exits with 130.

@@ -2,6 +2,7 @@
 import sockets { FakeSignals }
 import system { FakeEnv, FakeLog, FakeStdin, FakeStdout }
 import unix { FakeTerminal }
+import ./letters
 
 with Env = FakeEnv.new(),
   Log = FakeLog.new(),
@@ -63,4 +64,14 @@ test "a line number that's out of range is refused" {
 test "it says so if there's no terminal" {
   Terminal.attached = false
   expect main() == 1 and Log.lines.any(line => line.contains("can't use the terminal"))
+}
+
+test "a whole call ends with the whole letter" {
+  set_time_limit(120s)
+  run_as_written()
+  Env.arguments = ["--line", "2"]
+  Stdin.after(1s, " d ")
+  Stdin.after(4m, "q")
+  expect main() == 0
+  expect Stdout.out.contains("{Text.from_chars(letters.letter_for(2))}\nDelivered in ")
 }

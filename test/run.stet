@@ -1,15 +1,18 @@
-// Types into the built program, PROGRAM, on a terminal of its own, and checks what it draws.
-//
-// Keep this to starting, a key or two and quitting. Test whole screens with a ui.Session.
+// Plays the start of a call in the built program, PROGRAM, on a terminal of its own, and checks
+// what it draws.
 import exec
 import net
 import settings
 import tasks
 import extra/tui
 
-// Plays the program's output on `screen`, which is a terminal emulator, until that shows `text`.
-fn wait_for(terminal: net.Conn, edit screen: tui.Pane, text: Str) {
-  while not screen.frame(0).text().contains(text) {
+// Plays the program's output on `screen`, which is a terminal emulator, until `text` shows in a
+// row that begins with `margin`.
+fn wait_for(terminal: net.Conn, edit screen: tui.Pane, text: Str, margin: Str = "") {
+  while not screen.frame(0)
+      .text()
+      .lines()
+      .any(row => row.starts_with(margin) and row.contains(text)) {
     output = tasks.limit_waits(10s, () => terminal.next()) catch _ { none }
     _ = screen.push(output else panic("it didn't show {text}, but {screen.frame(0).text()}"))
   }
@@ -25,17 +28,26 @@ fn main() {
     input_permit: exec.any_input(),
   }
 
-  // To pass arguments, write "{program} ARG" in place of `program`.
   :started(child) = exec.start(program, options) else panic("it didn't start")
   terminal = Exec.stream(child, :input) else panic("it has no terminal")
   var screen = tui.Pane.new(80, 24, 0)
   wait_for(terminal, edit screen, "dial line")
-  terminal.add(" ".bytes)
-  wait_for(terminal, edit screen, "STAY ON THE LINE")
-  wait_for(terminal, edit screen, "of 5")
-  terminal.add("qq".bytes)
+
+  // Dial, and announce a wide tone while the line is still quiet.
+  terminal.add(" \x1b[C\x1b[C ".bytes)
+  wait_for(terminal, edit screen, "Sending on 1800 Hz wide")
+
+  // The greeting shows on the wire first, so look for it inside the panel of received text.
+  wait_for(terminal, edit screen, " Mabel, ", margin: "│")
+  terminal.add("q".bytes)
+  wait_for(terminal, edit screen, "You hung up")
+  terminal.add("q".bytes)
 
   // Read to the end, since it can't end while the terminal's buffer is full.
-  while tasks.limit_waits(10s, () => terminal.next()) is not none {}
+  while tasks.limit_waits(10s, () => terminal.next()) is some(output) { _ = screen.push(output) }
   if not exec.wait_for_end(child) is :exited(0) { panic("it didn't end cleanly") }
+  left_behind = screen.frame(0).text()
+  if not (left_behind.contains(" Mabel, ") and left_behind.contains("You hung up after")) {
+    panic("it didn't leave the text and the time on the terminal, but {left_behind}")
+  }
 }
