@@ -13,7 +13,7 @@ import ./view
 
 // Steer a modem's tone around the noise, and get a love letter down a terrible line.
 data Options {
-  line: LineNumber?,  // which line to dial, from 0 to 9999. A line always has the same noise
+  line: LineNumber?,  // which line to dial. A line always has the same noise
 }
 
 Options is cli.Cli { line as "--line NUMBER" }
