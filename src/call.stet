@@ -2,7 +2,7 @@
 import ./far { Far }
 import ./near { Near }
 import ./noise { Spectrum }
-import ./protocol { Message, Reply, crossing_ticks, silence_ticks, tick_length }
+import ./protocol { Message, Reply, crossing_ticks, round_trip_ticks, silence_ticks, tick_length }
 import ./tone { Tone, meeting_tone }
 
 // Something on its way across the line. Noise on any tick of the crossing garbles it.
@@ -14,6 +14,24 @@ spec fn gets_through<T>(signal: Signal<T>, noise: Spectrum, listener: Tone) -> B
     and not signal.is_garbled
     and not noise.jams(signal.tone)
     and signal.tone == listener
+}
+
+// The signal has spent one more tick on the line. It says the same thing on the same tone, and it's
+// garbled just if it already was, or this noise jams it.
+spec fn is_carried<T: Equal>(signal: Signal<T>, noise: Spectrum, line: Signal<T>?) -> Bool {
+  line is some(after)
+    and after.content == signal.content
+    and after.tone == signal.tone
+    and after.ticks_crossed == signal.ticks_crossed + 1
+    and after.is_garbled == (signal.is_garbled or noise.jams(signal.tone))
+}
+
+// A signal has just set out on this tone, with its whole crossing ahead of it.
+pub spec fn is_fresh<T>(line: Signal<T>?, tone: Tone) -> Bool {
+  line is some(signal)
+    and signal.tone == tone
+    and signal.ticks_crossed == 0
+    and not signal.is_garbled
 }
 
 // Moves a signal along by one tick, and returns its content if a modem on `listener` hears it now.
@@ -50,6 +68,17 @@ pub type Call {
     count <= @far.received.size
   }
 
+  // The modems keep time, so neither is due to speak while its last signal is still crossing.
+  claim 1 <= @near.ticks_until_turn <= round_trip_ticks
+  claim if @outbound is some(signal) {
+    signal.ticks_crossed < crossing_ticks
+      and signal.ticks_crossed + @near.ticks_until_turn == round_trip_ticks
+  }
+  claim if @inbound is some(reply) {
+    reply.ticks_crossed < crossing_ticks
+      and if @outbound is some(signal) { signal.ticks_crossed <= reply.ticks_crossed }
+  }
+
 spec fn is_piece_of(letter: [Char], start: Size, piece: [Char]) -> Bool {
   start + piece.size <= letter.size and every i in 0..piece.size { piece[i] == letter[start + i] }
 }
@@ -57,9 +86,9 @@ spec fn is_piece_of(letter: [Char], start: Size, piece: [Char]) -> Bool {
 pub fn Call.new(take letter: List<Char>) -> Call {
   claim result.near.letter == old letter and result.far.received.is_empty()
 
-  var call = Call { near: Near.new(letter), far: Far.new() }
-  call.transmit()
-  call
+  var near = Near.new(letter), outbound: Signal<Message>? = none
+  transmit(edit near, edit outbound)
+  Call { near, far: Far.new(), outbound }
 }
 
 pub fn Call.is_delivered(self) -> Bool {
@@ -76,8 +105,12 @@ pub fn Call.ask_for(edit self, tone: Tone) {
   claim @far == old @far and @near.tone == old @near.tone
   claim @near.letter == old @near.letter and @near.silence == old @near.silence
 
+  // It leaves a reply alone, and can only replace a message with an unspoiled one.
+  claim @inbound == old @inbound
+  claim @outbound == old @outbound or is_fresh(@outbound, @near.tone)
+
   @near.ask_for(tone)
-  @transmit()
+  transmit(edit @near, edit @outbound)
 }
 
 // Passes one tick with this noise on the line.
@@ -110,6 +143,19 @@ pub fn Call.tick(edit self, noise: Spectrum) {
       and @near.tone == if @near.silence == silence_ticks { meeting_tone } else { old @near.tone }
   }
 
+  // Each signal sets out unspoiled, and noise on its tone garbles it on any tick of its crossing.
+  claim if old @outbound is some(signal) and signal.ticks_crossed + 1 < crossing_ticks {
+    is_carried(signal, noise, @outbound)
+  } else {
+    @outbound is none or is_fresh(@outbound, @near.tone)
+  }
+
+  claim if old @inbound is some(signal) and signal.ticks_crossed + 1 < crossing_ticks {
+    is_carried(signal, noise, @inbound)
+  } else {
+    @inbound is none or is_fresh(@inbound, old @far.tone)
+  }
+
   @ticks += 1
   @near.listen(cross(edit @inbound, noise, @near.tone))
   if cross(edit @outbound, noise, @far.tone) is some(message) {
@@ -120,9 +166,9 @@ pub fn Call.tick(edit self, noise: Spectrum) {
     @far.hear_nothing()
   }
 
-  @transmit()
+  transmit(edit @near, edit @outbound)
 }
 
-fn Call.transmit(edit self) {
-  if @near.speak() is some(message) { @outbound = Signal { content: message, tone: @near.tone } }
+fn transmit(edit near: Near, edit line: Signal<Message>?) {
+  if near.speak() is some(message) { line = Signal { content: message, tone: near.tone } }
 }

@@ -48,6 +48,17 @@ test "a lost reply causes a retry, which doubles nothing" {
   expect call.far.received == "abcdefgh".char_list()
 }
 
+test "one tick of noise, anywhere in a round trip, loses the piece or its reply" {
+  noisy_tick = each(0..8)
+  var call = connected()
+  for tick in 0..8 {
+    call.tick(if tick == noisy_tick { crackle_on(meeting_tone) } else { quiet })
+  }
+
+  expect call.far.received.size == if noisy_tick < 4 { 0 } else { 4 }
+  expect call.near.confirmed == 0
+}
+
 test "a dodge announced a round trip before the noise works, whatever was crossing" {
   var call = connected()
   call.pass(each(0..8), quiet)

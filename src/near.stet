@@ -11,7 +11,8 @@ pub type Near {
   pub readonly wanted: Tone? = none,
   // The ticks since it last heard anything. The count stops at `silence_ticks`.
   pub readonly silence: Silence = silence_ticks,
-  ticks_until_turn: Size = 0,
+  // What's left of the round trip of the message that it sent last.
+  pub readonly ticks_until_turn: Size = 0,
 } where confirmed <= letter.size
   claim if @silence == silence_ticks { @tone == meeting_tone }
 
