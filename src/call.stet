@@ -34,6 +34,16 @@ pub spec fn is_fresh<T>(line: Signal<T>?, tone: Tone) -> Bool {
     and not signal.is_garbled
 }
 
+// The tone that's being asked for, if this is a request.
+pub spec fn requested(line: Signal<Message>?) -> Tone? {
+  if line is some(signal) and signal.content is :request(tone) { tone } else { none }
+}
+
+// The tone that's being agreed to, if this is an acknowledgement.
+pub spec fn acknowledged(line: Signal<Reply>?) -> Tone? {
+  if line is some(signal) and signal.content is :moving(tone) { tone } else { none }
+}
+
 // Moves a signal along by one tick, and returns its content if a modem on `listener` hears it now.
 fn cross<T: Copy>(edit line: Signal<T>?, noise: Spectrum, listener: Tone) -> T? {
   var signal = try line.take()
@@ -53,6 +63,9 @@ pub type Call {
   pub readonly outbound: Signal<Message>? = none,
   pub readonly inbound: Signal<Reply>? = none,
   pub readonly ticks: Size = 0,
+  // Every move that the player has announced, and every request that the far modem has heard.
+  pub readonly announced: ProofOnly<List<Tone>> = proof_only([]),
+  heard: ProofOnly<List<Tone>> = proof_only([]),
 }
   // What has arrived is an exact beginning of the letter.
   claim is_piece_of(@near.letter, 0, @far.received)
@@ -68,6 +81,18 @@ pub type Call {
     count <= @far.received.size
   }
 
+  // Every request is one that the player announced.
+  claim if @near.wanted is some(tone) { @announced.last() == tone }
+  claim if requested(@outbound) is some(tone) { @announced.has(tone) }
+  claim every tone in @heard { @announced.has(tone) }
+
+  // An acknowledgement answers the last request that the far modem heard, and it has moved there.
+  claim if acknowledged(@inbound) is some(tone) { @heard.last() == tone and @far.tone == tone }
+
+  // So neither modem is ever on a tone that the player didn't choose, or that she wasn't told of.
+  claim @far.tone == meeting_tone or @heard.last() == @far.tone
+  claim @near.tone == meeting_tone or @heard.has(@near.tone)
+
   // The modems keep time, so neither is due to speak while its last signal is still crossing.
   claim 1 <= @near.ticks_until_turn <= round_trip_ticks
   claim if @outbound is some(signal) {
@@ -76,6 +101,7 @@ pub type Call {
   }
   claim if @inbound is some(reply) {
     reply.ticks_crossed < crossing_ticks
+      and reply.ticks_crossed == @far.silence
       and if @outbound is some(signal) { signal.ticks_crossed <= reply.ticks_crossed }
   }
 
@@ -85,6 +111,7 @@ spec fn is_piece_of(letter: [Char], start: Size, piece: [Char]) -> Bool {
 
 pub fn Call.new(take letter: List<Char>) -> Call {
   claim result.near.letter == old letter and result.far.received.is_empty()
+  claim result.announced.is_empty()
 
   var near = Near.new(letter), outbound: Signal<Message>? = none
   transmit(edit near, edit outbound)
@@ -101,6 +128,8 @@ pub fn Call.time(self) -> Duration { tick_length * @ticks }
 
 // Announces a move. The request talks over any piece of the letter that's still crossing.
 pub fn Call.ask_for(edit self, tone: Tone) {
+  claim @announced == old @announced + [tone] and @heard == old @heard
+
   // Asking moves neither modem by itself.
   claim @far == old @far and @near.tone == old @near.tone
   claim @near.letter == old @near.letter and @near.silence == old @near.silence
@@ -109,6 +138,10 @@ pub fn Call.ask_for(edit self, tone: Tone) {
   claim @inbound == old @inbound
   claim @outbound == old @outbound or is_fresh(@outbound, @near.tone)
 
+  // The only request that it can send is this one.
+  claim @outbound == old @outbound or requested(@outbound) == tone
+
+  @announced = proof_only(@announced + [tone])
   @near.ask_for(tone)
   transmit(edit @near, edit @outbound)
 }
@@ -156,9 +189,27 @@ pub fn Call.tick(edit self, noise: Spectrum) {
     @inbound is none or is_fresh(@inbound, old @far.tone)
   }
 
+  // A request that's sent now is for the latest move that the player announced.
+  claim @announced == old @announced
+  claim if is_fresh(@outbound, @near.tone) and requested(@outbound) is some(tone) {
+    @announced.last() == tone
+  }
+
+  // The far modem hears a request, and acknowledges it, just when it gets through.
+  claim if old @outbound is some(signal)
+      and gets_through(signal, noise, old @far.tone)
+      and signal.content is :request(asked) {
+    @heard == old @heard + [asked] and acknowledged(@inbound) == asked
+  } else {
+    @heard == old @heard
+      and (acknowledged(@inbound) is none or not is_fresh(@inbound, old @far.tone))
+  }
+
   @ticks += 1
   @near.listen(cross(edit @inbound, noise, @near.tone))
   if cross(edit @outbound, noise, @far.tone) is some(message) {
+    if message is :request(asked) { @heard = proof_only(@heard + [asked]) }
+
     // Even a request is answered on the tone that it came on, where the near modem is listening.
     tone = @far.tone
     @inbound = Signal { content: @far.hear(message), tone }

@@ -19,7 +19,11 @@ pub type Game {
   // The letter is said to be delivered just when all of it has arrived.
   claim (@phase is :delivered) == (@call.far.received == @call.near.letter)
 
-pub fn Game.new(line: LineNumber) -> Game { Game { line, call: Call.new(letter_for(line)) } }
+pub fn Game.new(line: LineNumber) -> Game {
+  claim result.call.announced.is_empty()
+
+  Game { line, call: Call.new(letter_for(line)) }
+}
 
 // The first call waits for the player to read the instructions.
 pub fn Game.undialed(line: LineNumber) -> Game {
@@ -33,12 +37,18 @@ pub fn Game.undialed(line: LineNumber) -> Game {
 pub fn Game.noise_in(self, ticks: Int) -> Spectrum { noise_at(@line, @call.ticks + ticks) }
 
 pub fn Game.announce(edit self) {
+  // What's announced is the player's aim, and only during a live call.
+  claim @call.announced == old @call.announced + if @phase is :live { [old @aim] } else { [] }
+
   if @phase is :live { @call.ask_for(@aim) }
 }
 
 pub fn Game.tick(edit self) {
   // The call stands still unless it's live.
   claim if old @phase is not :live { @call == old @call and @phase == old @phase }
+
+  // The game never announces a move by itself.
+  claim @call.announced == old @call.announced
 
   if @phase is not :live { return }
   @call.tick(@noise_in(1))

@@ -50,6 +50,14 @@ test "the arrows or WASD aim, and Space or Enter announces" {
   expect player.game.call.far.tone == Tone { pitch: 8, width: :medium }
 }
 
+test "no other key announces the aim" {
+  var player = Player.new()
+  player.press("{up}{right}{down}{left}wdsa{up}pp\tnrx")
+  player.wait(3 * protocol.round_trip_ticks)
+  expect player.game.aim != tone.meeting_tone and player.game.call.ticks == 24
+  expect player.game.call.near.wanted is none and player.game.call.far.tone == tone.meeting_tone
+}
+
 test "p holds the call, and nothing can be announced meanwhile" {
   var player = Player.new()
   player.wait(10)
