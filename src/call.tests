@@ -98,6 +98,23 @@ test "a dodge that's later still moves neither end, and is tried again" {
   expect call.near.tone == high and call.far.tone == high
 }
 
+test "the answer to a dropped request doesn't cancel a move that's waiting its turn" {
+  var call = connected()
+  call.pass(12, storm)
+  call.ask_for(high)
+  call.ask_for(meeting_tone)
+  call.pass(round_trip_ticks, storm)
+
+  // The request to stay put gets through, but the countdown runs out and drops it.
+  call.pass(5, quiet)
+  expect call.near.wanted is none and call.inbound?.content == :moving(meeting_tone)
+
+  call.ask_for(high)
+  call.ask_for(meeting_tone)
+  call.pass(2 * round_trip_ticks, quiet)
+  expect call.near.tone == meeting_tone and call.far.tone == meeting_tone
+}
+
 type Span = Int where 1 <= it <= 30
 type Step = ask(Tone) | calm(Span) | burst(Span) | noisy(Span, Spectrum)
 

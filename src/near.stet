@@ -9,6 +9,8 @@ pub type Near {
   pub readonly tone: Tone = meeting_tone,
   // A move that the player has asked for, and that hasn't been acknowledged yet.
   pub readonly wanted: Tone? = none,
+  // The move that its last message asked for, if that was a request.
+  pub readonly asked: Tone? = none,
   // The ticks since it last heard anything. The count stops at `silence_ticks`.
   pub readonly silence: Silence = silence_ticks,
   // What's left of the round trip of the message that it sent last.
@@ -40,7 +42,9 @@ pub fn Near.listen(edit self, heard: Reply?) {
     :received(count) => @confirmed = count
     :moving(tone) => {
       @tone = tone
-      if @wanted == tone { @wanted = none }
+
+      // This may answer a request that was dropped, while one for another tone is still out.
+      if @wanted == tone and @asked == tone { @wanted = none }
     }
   }
 }
@@ -60,6 +64,7 @@ fn Near.hear_nothing(edit self) {
 pub fn Near.speak(edit self) -> Message? {
   if @ticks_until_turn > 0 { return none }
   @ticks_until_turn = round_trip_ticks
+  @asked = @wanted
   if @wanted is some(tone) { return :request(tone) }
   if @is_searching() { return :screech }
   :text(@confirmed, copy @letter[@confirmed..].first_items(@tone.width.letters))
