@@ -13,6 +13,12 @@
 6. Only noise that I can see on my tone spoils a signal, and a dodge that's announced in time always works.
 7. However the call ends, I'm shown the text that really arrived and the time that it took.
 
+### What "in time" means
+A request has a round trip of 0.8 seconds from when it goes out, which is as soon as I announce it. It's in time just when all of these hold:
+- No noise jams the tone that it goes out on, at any tick of that round trip.
+- Mabel is on that tone when it reaches her, so we aren't split.
+- My countdown to the meeting pitch lasts until her answer is due. That takes 0.8 seconds or more, unless I'm on the meeting tone already, or a reply that's crossing starts the countdown again.
+
 ## Other rules
 - Width is part of a tone. Changing it needs a request too, and a modem hears only a signal of its own pitch and width. The meeting tone is narrow.
 - A request talks over any piece of the letter that's crossing, which is sent again later.

@@ -102,8 +102,35 @@ pub type Call {
   claim if @inbound is some(reply) {
     reply.ticks_crossed < crossing_ticks
       and reply.ticks_crossed == @far.silence
-      and if @outbound is some(signal) { signal.ticks_crossed <= reply.ticks_crossed }
+      and if @outbound is some(signal) {
+        signal.ticks_crossed <= reply.ticks_crossed
+      } else {
+        reply.ticks_crossed + @near.ticks_until_turn == crossing_ticks
+      }
   }
+  claim @outbound is not none or @near.ticks_until_turn <= crossing_ticks
+
+  // She heard the message before the near modem heard her reply, so she gives up no more than a
+  // crossing earlier.
+  claim @far.silence <= @near.silence + crossing_ticks
+
+  // A signal is on the near modem's tone, unless that has fallen back, or heard a reply, since this
+  // round trip began.
+  claim if @outbound is some(signal) and signal.tone != @near.tone {
+    (@near.tone == meeting_tone or @near.silence < signal.ticks_crossed)
+      and if @inbound is some(reply) { reply.tone != @near.tone }
+  }
+  claim if @inbound is some(reply) and reply.tone != @near.tone {
+    @near.tone == meeting_tone or @near.silence < crossing_ticks + reply.ticks_crossed
+  }
+
+  // The near modem knows which request is out, and has one out whenever it wants to move.
+  claim if @outbound is not none {
+    requested(@outbound) == @near.asked
+  } else {
+    @inbound is none or acknowledged(@inbound) == @near.asked
+  }
+  claim if @near.wanted is not none { @near.asked is not none }
 
 spec fn is_piece_of(letter: [Char], start: Size, piece: [Char]) -> Bool {
   start + piece.size <= letter.size and every i in 0..piece.size { piece[i] == letter[start + i] }
@@ -133,13 +160,18 @@ pub fn Call.ask_for(edit self, tone: Tone) {
   // Asking moves neither modem by itself.
   claim @far == old @far and @near.tone == old @near.tone
   claim @near.letter == old @near.letter and @near.silence == old @near.silence
+  claim @inbound == old @inbound and @ticks == old @ticks
 
-  // It leaves a reply alone, and can only replace a message with an unspoiled one.
-  claim @inbound == old @inbound
-  claim @outbound == old @outbound or is_fresh(@outbound, @near.tone)
-
-  // The only request that it can send is this one.
-  claim @outbound == old @outbound or requested(@outbound) == tone
+  // The request goes out at once, unless an earlier move is still wanted or there's nothing to ask.
+  claim if old @near.wanted is not none {
+    @near.wanted == tone
+      and @outbound == old @outbound
+      and @near.ticks_until_turn == old @near.ticks_until_turn
+  } else if tone != @near.tone {
+    @near.wanted == tone and is_fresh(@outbound, @near.tone) and requested(@outbound) == tone
+  } else {
+    @near == old @near and @outbound == old @outbound
+  }
 
   @announced = proof_only(@announced + [tone])
   @near.ask_for(tone)

@@ -1,0 +1,75 @@
+import ./game { Game }
+import ./link
+import ./noise { quiet }
+import ./tone { pitch_count }
+
+const high = Tone { pitch: 10, width: :medium }
+const low = Tone { pitch: 2, width: :narrow }
+const storm = Spectrum { pitches: [:crackle; pitch_count] }
+const calm = List.filled(8, quiet)
+
+fn Call.wait(edit self, ticks: Int, noise: Spectrum) {
+  for _ in 0..ticks { @tick(noise) }
+}
+
+fn Call.tones(self) -> (Tone, Tone) { (@near.tone, @far.tone) }
+
+// Both ends are on this tone, and the countdown has just started again from 25 ticks.
+fn settled_on(tone: Tone) -> Call {
+  var call = Call.new(List.filled(2000, Char('x')))
+  call.ask_for(tone)
+  call.wait(8, quiet)
+  call
+}
+
+test "after a jam, a dodge needs 0.8 seconds on the countdown" {
+  (ticks_left, tone) = each((8, low), (7, meeting_tone))
+  var call = settled_on(high)
+  call.wait(25 - ticks_left, storm)
+  dodge(edit call, low, calm)
+  expect call.tones() == (tone, tone)
+}
+
+test "with less, the ends split if Mabel has heard something since the player did" {
+  (ticks_left, tones) = each((8, (low, low)), (7, (meeting_tone, low)))
+  var call = settled_on(high)
+  call.wait(4, quiet)
+  call.wait(21 - ticks_left, storm)
+  dodge(edit call, low, calm)
+  expect call.tones() == tones
+}
+
+test "the countdown doesn't matter on the meeting tone" {
+  var call = settled_on(meeting_tone)
+  call.wait(each(0..30), storm)
+  dodge(edit call, low, calm)
+  expect call.tones() == (low, low)
+}
+
+test "a reply that's crossing saves a dodge, by starting the countdown again" {
+  var call = settled_on(high)
+  call.wait(16, storm)
+  call.wait(4, quiet)
+  expect countdown_text(call).ends_with("in 0.5s.")
+  dodge(edit call, low, calm)
+  expect call.tones() == (low, low)
+}
+
+fn countdown_text(call: Call) -> Text { link.status(call, call.near.tone).text }
+
+test "on line 8117, a dodge with 0.6 seconds on the countdown is late, though the tone is clear" {
+  first = Tone { pitch: 6, width: :medium }
+  second = Tone { pitch: 7, width: :medium }
+  var game = Game.new(8117)
+  game.aim = first
+  game.announce()
+  while game.call.time() < 6.7s { game.tick() }
+  expect game.call.tones() == (first, first)
+  expect List.filled_by(8, tick => game.noise_in(tick + 1)).all(noise => not noise.jams(first))
+  expect countdown_text(game.call).ends_with("Back to 1800 Hz in 0.6s.")
+
+  game.aim = second
+  game.announce()
+  while game.call.time() < 7.3s { game.tick() }
+  expect game.call.tones() == (meeting_tone, second)
+}
