@@ -14,10 +14,15 @@
 7. However the call ends, I'm shown the text that really arrived and the time that it took.
 
 ### What "in time" means
-A request has a round trip of 0.8 seconds from when it goes out, which is as soon as I announce it. It's in time just when all of these hold:
+A request has a round trip of 0.8 seconds from when it goes out, which is as soon as I announce it unless an earlier one is still out. It's in time just when all of these hold:
 - No noise jams the tone that it goes out on, at any tick of that round trip.
 - Mabel is on that tone when it reaches her, so we aren't split.
 - My countdown to the meeting pitch lasts until her answer is due. That takes 0.8 seconds or more, unless I'm on the meeting tone already, or a reply that's crossing starts the countdown again.
+
+While an earlier request is out, mine waits for the rest of that round trip, up to 0.8 seconds. It's dropped if my countdown runs out meanwhile. Otherwise it goes out on the tone that I'm on by then, and the same three things decide. So:
+- If the earlier one is in time, the tone that it asked for has to be clear for the 0.8 seconds after the wait.
+- If Mabel never hears the earlier one, my present tone has to be clear then, and it's enough that my countdown covers the wait and 0.8 seconds more.
+- If she moves and her answer is lost, we're split, and mine is late.
 
 ## Other rules
 - Width is part of a tone. Changing it needs a request too, and a modem hears only a signal of its own pitch and width. The meeting tone is narrow.

@@ -227,6 +227,19 @@ pub fn Call.tick(edit self, noise: Spectrum) {
     @announced.last() == tone
   }
 
+  // A move stays wanted until its own request is acknowledged, or the silence runs out.
+  claim @near.wanted
+    == if old @inbound is some(signal) and gets_through(signal, noise, old @near.tone) {
+      is_answered = signal.content is :moving(agreed)
+        and old @near.wanted == agreed
+        and old @near.asked == agreed
+      if is_answered { none } else { old @near.wanted }
+    } else if old @near.silence == silence_ticks - 1 {
+      none
+    } else {
+      old @near.wanted
+    }
+
   // The far modem hears a request, and acknowledges it, just when it gets through.
   claim if old @outbound is some(signal)
       and gets_through(signal, noise, old @far.tone)

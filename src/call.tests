@@ -1,4 +1,6 @@
+import ./link
 import ./noise { quiet, spoils }
+import ./palette { alarm }
 import ./protocol { round_trip_ticks }
 import ./tone { pitch_count }
 
@@ -164,5 +166,30 @@ test "noise that leaves the tone alone never spoils a dodge" (moves: List<(Span,
     call.ask_for(target)
     call.pass(round_trip_ticks, spared)
     expect call.near.tone == target and call.far.tone == target
+  }
+}
+
+// This judges a dodge by what the player is told, and not by the definition in dodge.stet.
+test "whatever has happened, if the status gives no warning then a dodge on clear tones works" (
+  steps: List<Step>,
+  target: Tone,
+  noise: Spectrum,
+) {
+  var call = Call.new(alphabet.repeat(100).char_list())
+  call.pass(round_trip_ticks, quiet)
+  for step in steps {
+    call.take_step(step)
+    status = link.status(call, target)
+    if status.style == alarm or status.text.starts_with("Screeching") { continue }
+
+    spared = sparing(sparing(noise, call.near.tone), call.near.asked else call.near.tone)
+    round_trips = if status.text.starts_with("Asking") { 2 } else { 1 }
+    var trial = copy call
+    trial.ask_for(target)
+    for _ in 0..round_trips * round_trip_ticks {
+      if trial.near.wanted is not none { trial.tick(spared) }
+    }
+
+    expect trial.near.wanted is none and trial.near.tone == target and trial.far.tone == target
   }
 }

@@ -43,6 +43,13 @@ spec fn outlasts_countdown(call: Call) -> Bool {
   ticks >= call.near.ticks_until_turn or call.near.tone == meeting_tone or is_restarted
 }
 
+// The ends are together, and the last message was garbled on its way out, or has been lost.
+spec fn is_unheard(call: Call) -> Bool {
+  call.far.tone == call.near.tone
+    and acknowledged(call.inbound) is none
+    and if call.outbound is some(signal) { signal.is_garbled }
+}
+
 // Both modems are on this tone, and the player has just heard from Mabel.
 spec fn has_moved(call: Call, tone: Tone) -> Bool {
   call.near.tone == tone and call.far.tone == tone and call.near.silence == 0
@@ -62,23 +69,76 @@ pub fn dodge(edit call: Call, target: Tone, ahead: [Spectrum]) {
   }
 
   call.ask_for(target)
-  finish_round_trip(edit call, ahead)
+  _ = finish_round_trip(edit call, ahead)
 }
 
-// Plays to the end of the round trip that's under way.
-pub fn finish_round_trip(edit call: Call, ahead: [Spectrum]) {
+// Announces a move while an earlier request is out. It plays the rest of that round trip, with the
+// noise in `ahead`, and then the new request's, with the noise in `later`.
+pub fn dodge_again(edit call: Call, target: Tone, ahead: [Spectrum], later: [Spectrum]) {
+  require call.near.wanted is not none
+  require ahead.size >= call.near.ticks_until_turn and later.size >= round_trip_ticks
+  spec wait = old call.near.ticks_until_turn
+  claim call.ticks <= old call.ticks + wait + round_trip_ticks
+
+  // If the earlier request is in time, it's the tone which it asked for that has to stay clear.
+  claim if is_in_time(old call, ahead)
+      and countdown(old call.near.silence) >= wait
+      and old call.near.asked is some(first)
+      and is_clear(first, later, round_trip_ticks) {
+    call.near.tone == target and call.far.tone == target
+  }
+
+  // If Mabel never hears it, the new one goes out on this tone, and the countdown has to last.
+  claim if is_unheard(old call)
+      and countdown(old call.near.silence) >= wait + round_trip_ticks
+      and is_clear(old call.near.tone, later, round_trip_ticks) {
+    has_moved(call, target)
+  }
+
+  call.ask_for(target)
+  _ = finish_round_trip(edit call, ahead)
+  if call.near.wanted is not none { _ = finish_round_trip(edit call, later) }
+}
+
+// Plays to the end of the round trip that's under way, and returns whether the player's countdown
+// ran out meanwhile.
+pub fn finish_round_trip(edit call: Call, ahead: [Spectrum]) -> Bool {
   require ahead.size >= call.near.ticks_until_turn
-  claim call.ticks == old call.ticks + old call.near.ticks_until_turn
+  spec wait = old call.near.ticks_until_turn
+  claim call.ticks == old call.ticks + wait
 
   // A request is acknowledged if it's in time, and only then.
   claim if old call.near.asked is some(tone) {
     has_moved(call, tone) == is_in_time(old call, ahead)
   }
 
+  // A move that's waiting for its turn is kept unless the countdown runs out, and then goes out.
+  claim if old call.near.wanted != old call.near.asked and not result {
+    call.near.wanted == old call.near.wanted
+  }
+
+  claim if call.near.wanted is some(tone) {
+    old call.near.wanted == tone
+      and requested(call.outbound) == tone
+      and is_fresh(call.outbound, call.near.tone)
+  }
+
+  claim if result { 1 <= countdown(old call.near.silence) <= wait }
+  claim if result and is_in_time(old call, ahead) { countdown(old call.near.silence) < wait }
+
+  // A request that Mabel never hears moves nobody, and the move is still wanted.
+  claim if is_unheard(old call) and countdown(old call.near.silence) > wait + crossing_ticks {
+    call.near.tone == old call.near.tone
+      and call.far.tone == old call.far.tone
+      and call.near.wanted == old call.near.wanted
+      and call.near.silence <= old call.near.silence + wait
+  }
+
   left = call.near.ticks_until_turn
   proof clear_by_ticks(call.near.tone, ahead, left)
-  pass_tick(edit call, ahead[0])
-  if left > 1 { finish_round_trip(edit call, ahead[1..]) }
+  runs_out_now = pass_tick(edit call, ahead[0])
+  runs_out_later = left > 1 and finish_round_trip(edit call, ahead[1..])
+  runs_out_now or runs_out_later
 }
 
 proof fn clear_by_ticks(tone: Tone, ahead: [Spectrum], ticks: Int) {
@@ -91,7 +151,7 @@ proof fn clear_by_ticks(tone: Tone, ahead: [Spectrum], ticks: Int) {
 spec fn is_on_course(call: Call) -> Bool { reaches_mabel(call) and outlasts_countdown(call) }
 
 // One tick of `finish_round_trip`.
-fn pass_tick(edit call: Call, noise: Spectrum) {
+fn pass_tick(edit call: Call, noise: Spectrum) -> Bool {
   spec is_last = old call.near.ticks_until_turn == 1
   spec survives = is_on_course(old call) and not noise.jams(old call.near.tone)
   claim call.ticks == old call.ticks + 1
@@ -108,5 +168,7 @@ fn pass_tick(edit call: Call, noise: Spectrum) {
     }
   }
 
+  was_searching = call.near.is_searching()
   call.tick(noise)
+  call.near.is_searching() and not was_searching
 }

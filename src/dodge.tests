@@ -57,6 +57,49 @@ test "a reply that's crossing saves a dodge, by starting the countdown again" {
 
 fn countdown_text(call: Call) -> Text { link.status(call, call.near.tone).text }
 
+fn crackle_on(tone: Tone) -> List<Spectrum> {
+  var spectrum = quiet
+  spectrum.pitches[tone.pitch] = :crackle
+  List.filled(8, spectrum)
+}
+
+test "a second dodge waits for the first, and then needs the first one's tone to be clear" {
+  (jammed, tone) = each((meeting_tone, low), (high, high))
+  var call = settled_on(meeting_tone)
+  call.ask_for(high)
+  call.wait(each(0..8), quiet)
+  dodge_again(edit call, low, calm, crackle_on(jammed))
+  expect call.tones() == (tone, tone) and call.time() == 2.4s
+}
+
+test "if Mabel never heard the first, the second needs the old tone, and both waits to fit" {
+  (ticks_left, tone) = each((16, low), (15, meeting_tone))
+  var call = settled_on(high)
+  call.wait(25 - ticks_left, storm)
+  call.ask_for(meeting_tone)
+  call.tick(storm)
+  dodge_again(edit call, low, calm, crackle_on(meeting_tone))
+  expect call.tones() == (tone, tone)
+}
+
+test "if the answer to the first is lost, the second is late however clear the line is" {
+  var call = settled_on(meeting_tone)
+  call.ask_for(high)
+  call.wait(4, quiet)
+  call.tick(storm)
+  dodge_again(edit call, low, calm, calm)
+  expect call.tones() == (meeting_tone, high)
+}
+
+test "a second dodge is dropped if the countdown runs out while it waits" {
+  (ticks_left, tone) = each((8, low), (7, high))
+  var call = settled_on(meeting_tone)
+  call.wait(25 - ticks_left, storm)
+  call.ask_for(high)
+  dodge_again(edit call, low, calm, calm)
+  expect call.tones() == (tone, tone)
+}
+
 test "on line 8117, a dodge with 0.6 seconds on the countdown is late, though the tone is clear" {
   first = Tone { pitch: 6, width: :medium }
   second = Tone { pitch: 7, width: :medium }
