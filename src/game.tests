@@ -12,6 +12,18 @@ test "aiming sends nothing until it's announced" {
   expect game.call.far.tone == game.aim and game.call.near.tone == game.aim
 }
 
+test "each tick is struck by the line's noise for that tick" (line: LineNumber, aim: Tone) {
+  var game = Game.new(line), call = Call.new(letter_for(line))
+  game.aim = aim
+  game.announce()
+  call.ask_for(aim)
+  for tick in 1..=200 {
+    game.tick()
+    call.tick(noise_at(line, tick))
+    expect game.call.outbound == call.outbound and game.call.inbound == call.inbound
+  }
+}
+
 fn Game.finish(edit self) {
   while @phase is :live { @tick() }
 }

@@ -1,9 +1,10 @@
-import ./bands { LineNumber }
+import ./bands { LineNumber, noise_at }
+import ./noise { Noise }
 
-fn picture(game: Game) -> List<List<Char>> {
-  var frame = Frame.new((80, rows))
+fn picture(game: Game, columns: Size = 80) -> List<List<Char>> {
+  var frame = Frame.new((columns, rows))
   draw(edit frame, game)
-  frame.text().lines().map(line => line.pad_end(80).char_list())
+  frame.text().lines().map(line => line.pad_end(columns).char_list())
 }
 
 fn row_text(game: Game, pitch: Pitch) -> Text { Text.from_chars(picture(game)[row_of(pitch)]) }
@@ -52,6 +53,117 @@ test "a signal is garbled just when the picture showed noise about to reach its 
   }
 }
 
+type Lull = Int where 0 <= it <= 60
+type Columns = Int where 72 <= it <= 250
+
+// A moment in a call, after these moves, with the player aiming at another tone.
+data Scene { line: LineNumber, moves: List<(Lull, Tone)>, lull: Lull, aim: Tone, columns: Columns }
+
+fn Scene.game(self) -> Game {
+  var game = Game.new(@line)
+  for (lull, tone) in @moves {
+    for _ in 0..lull { game.tick() }
+    game.aim = tone
+    game.announce()
+  }
+
+  for _ in 0..@lull { game.tick() }
+  game.aim = @aim
+  game
+}
+
+// The noise on the tick that a column stands for. game.tests checks that it's what strikes then.
+fn noise_under(game: Game, column: Int) -> Spectrum {
+  noise_at(game.line, game.call.ticks + column - now_column)
+}
+
+table looks_like(glyph: Char) -> Noise {
+  '░'  => :hiss
+  '▒'  => :hum
+  '▓'  => :crackle
+  else => :clear
+}
+
+test "each column shows the noise of its own tick, except under a path's dots" (scene: Scene) {
+  game = scene.game()
+  cells = picture(game, scene.columns)
+  for column in now_column..scene.columns {
+    for pitch, noise in noise_under(game, column).pitches {
+      glyph = cells[row_of(pitch)][column]
+      expect looks_like(glyph) == noise or (glyph is '─' | '•' and column > now_column)
+    }
+  }
+}
+
+// The cells that a tone's path should have dots in, if it starts this many ticks from now.
+fn path(game: Game, tone: Tone, from: Int, columns: Int) -> List<(Int, Int)> {
+  var dots = List<(Int, Int)>()
+  for column in now_column + from..columns {
+    if noise_under(game, column).jams(tone) { break }
+    if (game.call.ticks + column - now_column) % 2 == 1 { continue }
+    for pitch in 0..pitch_count {
+      if tone.covers(pitch) { dots.push((column, pitch)) }
+    }
+  }
+
+  dots
+}
+
+test "a path covers its tone, and stops at the first noise that jams it" (scene: Scene) {
+  game = scene.game()
+  cells = picture(game, scene.columns)
+  own = path(game, game.call.near.tone, 1, scene.columns)
+  aimed = if game.aim == game.call.near.tone { [] } else { path(game, game.aim, 9, scene.columns) }
+  for column in now_column..scene.columns {
+    for pitch in 0..pitch_count {
+      glyph = cells[row_of(pitch)][column]
+      if aimed.has((column, pitch)) {
+        expect glyph == '•'
+      } else if own.has((column, pitch)) {
+        expect glyph == '─'
+      } else {
+        expect glyph is not '─' | '•'
+      }
+    }
+  }
+}
+
+// The pitches whose rows are highlighted in this column.
+fn tagged(game: Game, column: Int) -> List<Int> {
+  var frame = Frame.new((80, rows))
+  draw(edit frame, game)
+  lines = frame.runs()
+  List.filled_by(pitch_count, pitch => pitch).filter(pitch => {
+    styles = lines[row_of(pitch)].flat_map(run => List.filled(run.text.char_count(), run.style))
+    styles[column].reverse
+  })
+}
+
+test "a tag is as tall as its tone" {
+  (width, pitches) =
+    each((tone.Width.narrow, List.filled(1, 9)), (:medium, [8, 9, 10]), (:wide, [7, 8, 9, 10, 11]))
+  var game = Game.new(0)
+  game.aim = Tone { pitch: 9, width }
+  expect tagged(game, aim_column) == pitches and tagged(game, far_column) == [6]
+  game.announce()
+  for _ in 0..4 { game.tick() }
+  expect tagged(game, far_column) == pitches and tagged(game, near_column) == [6]
+  for _ in 0..4 { game.tick() }
+  expect tagged(game, near_column) == pitches and tagged(game, aim_column) == []
+}
+
+test "the dotted line is the last tick that a dodge announced now needs to be clear" {
+  cells = picture(Game.new(0))
+  expect cells[0][now_column + 8] == '┌' and cells[row_of(0)][now_column + 8] == '┊'
+}
+
+test "a tone that's being jammed is crossed out" (scene: Scene) {
+  var game = scene.game()
+  tone = game.call.near.tone
+  game.aim = tone
+  expect row_text(game, tone.pitch).contains("×××") == noise_under(game, now_column).jams(tone)
+}
+
 fn aim_color(game: Game) -> tui.Color? {
   var frame = Frame.new((80, rows))
   draw(edit frame, game)
@@ -65,4 +177,11 @@ test "the aim turns red if the move would land in noise" {
   expect aim_color(game) == alarm.color
   game.aim = Tone { pitch: 2, width: :narrow }
   expect aim_color(game) == :usual
+}
+
+test "the aim is red just when noise jams its first tick of carrying letters" (scene: Scene) {
+  game = scene.game()
+  if game.aim != game.call.near.tone {
+    expect (aim_color(game) == alarm.color) == noise_under(game, now_column + 9).jams(game.aim)
+  }
 }
