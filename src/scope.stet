@@ -2,7 +2,7 @@
 // into the future.
 import extra/tui { Frame, Style }
 import ./game { Game }
-import ./noise { Spectrum }
+import ./noise { Noise, Spectrum, spoils }
 import ./palette { alarm, faint, far_style, near_style, noise_glyph, noise_style, strong }
 import ./protocol { round_trip_ticks }
 import ./tone { Pitch, Tone, hertz, meeting_tone, pitch_count }
@@ -78,9 +78,18 @@ fn draw_path(
     if future[ticks].jams(tone) { return }
     if (game.call.ticks + ticks) % 2 != 0 { continue }
     for pitch in tone.lowest()..=tone.highest() {
+      if threatens_player(future[ticks].pitches[pitch], pitch, game) { continue }
       frame.put(now_column + ticks, row_of(pitch), glyph, style)
     }
   }
+}
+
+// Noise that's harmless to one path may jam another tone that the player is on, aims at or has
+// announced. They can only dodge it if they can see just where it begins.
+fn threatens_player(noise: Noise, pitch: Pitch, game: Game) -> Bool {
+  near = game.call.near
+  tones: [Tone?; 4] = [near.tone, game.aim, near.asked, near.wanted]
+  tones.any(watched => watched is some(tone) and tone.covers(pitch) and spoils(noise, tone.width))
 }
 
 // Draws a block that's as tall as the tone, with a name in the middle.

@@ -95,6 +95,35 @@ test "each column shows the noise of its own tick, except under a path's dots" (
   }
 }
 
+// Whether this cell's noise would jam the tone that the player is on, aims at or has announced.
+fn is_a_threat(game: Game, column: Int, pitch: Pitch) -> Bool {
+  near = game.call.near
+  [near.tone, game.aim, near.asked else near.tone, near.wanted else near.tone].any(tone => {
+    tone.covers(pitch) and noise.spoils(noise_under(game, column).pitches[pitch], tone.width)
+  })
+}
+
+test "no dot hides noise that would jam one of the player's tones" (scene: Scene) {
+  game = scene.game()
+  cells = picture(game, scene.columns)
+  for column in now_column..scene.columns {
+    for pitch, noise in noise_under(game, column).pitches {
+      if is_a_threat(game, column, pitch) {
+        expect looks_like(cells[row_of(pitch)][column]) == noise
+      }
+    }
+  }
+}
+
+test "the aim's path doesn't hide the hum that's about to jam a wider tone" {
+  var game = Game.new(0)
+  game.aim = Tone { pitch: 6, width: :medium }
+  game.announce()
+  for _ in 0..8 { game.tick() }
+  game.aim = Tone { pitch: 7, width: :narrow }
+  expect row_text(game, 7).contains("• • • ▒▒▒▒▒▒▒▒▒▒▒▒▒▒▒▒▒▒▒▒")
+}
+
 // The cells that a tone's path should have dots in, if it starts this many ticks from now.
 fn path(game: Game, tone: Tone, from: Int, columns: Int) -> List<(Int, Int)> {
   var dots = List<(Int, Int)>()
@@ -117,7 +146,9 @@ test "a path covers its tone, and stops at the first noise that jams it" (scene:
   for column in now_column..scene.columns {
     for pitch in 0..pitch_count {
       glyph = cells[row_of(pitch)][column]
-      if aimed.has((column, pitch)) {
+      if is_a_threat(game, column, pitch) {
+        expect glyph is not '─' | '•'
+      } else if aimed.has((column, pitch)) {
         expect glyph == '•'
       } else if own.has((column, pitch)) {
         expect glyph == '─'
