@@ -81,6 +81,16 @@ test "q hangs up and shows what arrived, and a second q quits" {
   expect player.session.has_quit()
 }
 
+test "a hang-up at any moment shows just the text that arrived, and the time" (ticks: u8) {
+  var player = Player.new((min_columns, min_rows))
+  for _ in 0..4 * Int(ticks) { player.game.tick() }
+  call = player.game.call
+  player.press("q")
+  expect panel_words(player.screen()) == Text.from_chars(call.far.received).trim()
+  expect player.screen()
+    .contains("after {report.stopwatch(100ms * call.ticks)}, with {call.far.received.size} of")
+}
+
 test "r dials the same line again, and n dials the next" {
   (key, line) = each(("r", 9999), ("n", 0))
   var player = Player.new()
@@ -95,6 +105,41 @@ test "r dials the same line again, and n dials the next" {
 fn panel_words(screen: Str) -> Text {
   rows = screen.lines().filter(line => line.trim().starts_with("│"))
   rows.join(" ").replace("│", " ").words().list().join(" ")
+}
+
+test "the live panel ends with the newest letters, and is full once they overflow it" {
+  size = each((min_columns, min_rows), (80, 24))
+  var player = Player.new(size)
+  player.game = Game.new(each(0..3))
+  while player.game.phase is :live {
+    // A row may break at a space or inside a word, so spaces aren't compared.
+    shown = live_panel(player.screen())
+    text = "{player.game.received_text()}▌".replace(" ", "")
+    expect shown.join("").ends_with("▌") and text.ends_with(shown.join(""))
+    expect shown.join("") == text or shown.all(row => not row.is_empty())
+    for _ in 0..40 { player.game.tick() }
+  }
+}
+
+// The rows inside the panel of received text, without their spaces.
+fn live_panel(screen: Str) -> List<Text> {
+  rows = screen.lines().filter(line => line.starts_with("│"))
+  rows.map(row => row.replace("│", "").replace(" ", ""))
+}
+
+test "the legend says which tones each kind of noise jams, before and during a call" {
+  var player = Player.new((min_columns, min_rows))
+  player.game = each(Game.undialed(0), Game.new(0))
+  expect player.screen().contains("░░ jams a wide tone  ▒▒ jams medium too  ▓▓ jams them all")
+}
+
+test "the screen has the whole picture of the line, as far ahead as the window is wide" {
+  (columns, rows) = each((min_columns, min_rows), (200, 50))
+  var player = Player.new((columns, rows))
+  player.wait(60)
+  var frame = tui.Frame.new((columns, scope.rows))
+  scope.draw(edit frame, player.game)
+  expect player.screen().lines()[1..1 + scope.rows] == frame.text().lines()
 }
 
 test "a delivered letter is shown whole, with its time" {
