@@ -13,6 +13,19 @@ test "both modems start side by side on the meeting pitch" {
   expect row_text(Game.new(0), 6).starts_with(" 1800♥ Mabel you    │ ─ ─ ─")
 }
 
+test "pitch runs upward" {
+  lines = picture(Game.new(0)).map(cells => Text.from_chars(cells))
+  expect lines[1].starts_with(" 3000") and lines[13].starts_with("  600")
+}
+
+test "each kind of noise has its own color" {
+  var frame = Frame.new((250, rows))
+  draw(edit frame, Game.new(0))
+  (glyph, color) = each(("░", 39), ("▒", 214), ("▓", 196))
+  runs = frame.runs().join([]).filter(run => run.text.contains(glyph))
+  expect not runs.is_empty() and runs.all(run => run.style.color == :numbered(u8(color)))
+}
+
 test "the aim, Mabel and the player each move in turn" {
   var game = Game.new(0)
   game.aim = Tone { pitch: 9, width: :narrow }
