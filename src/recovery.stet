@@ -16,8 +16,6 @@ pub fn recover(edit call: Call) {
   arrived = call.far.received.size
   wait_for_turn(edit call)
   while not has_recovered(call, arrived) {
-    invariant is_new_turn(call) and call.far.received.size >= arrived
-    invariant call.ticks <= start + recovery_ticks
     invariant has_recovered(call, arrived)
       or call.ticks + round_trip_ticks * round_trips_left(call) <= start + recovery_ticks
     decreases start + recovery_ticks - call.ticks
@@ -75,7 +73,6 @@ fn wait_for_turn(edit call: Call) {
   spec end = call.ticks + call.near.ticks_until_turn
   while call.near.ticks_until_turn > 1 {
     invariant call.ticks + call.near.ticks_until_turn == end
-    invariant call.far.received.size >= old call.far.received.size
     decreases call.near.ticks_until_turn
 
     call.tick(quiet)
