@@ -3,6 +3,7 @@
 ## Open questions about the spec
 - The spec gives only the far modem a way back to the meeting pitch. The near one goes back too, after the same silence, or the two could never meet.
 - The spec doesn't say which pitch an acknowledgement uses. It goes out on the old one, so a late dodge can lose it after the far modem has moved.
+- The spec doesn't say whether the player is warned of a dodge that can't be in time. It's sent anyway, and may split the ends. The status line shows the countdown, but `┊` stays 0.8 seconds ahead, even while a new request would have to wait.
 
 ## Rules that must always hold
 1. What has arrived is always an exact beginning of my letter. Nothing is doubled, skipped or taken back.
@@ -10,7 +11,7 @@
 3. After a fixed silence, and no sooner, the far modem is back on the meeting pitch.
 4. My own tone only moves when the far end's acknowledgement gets through, or after that same silence.
 5. The modems are never lost for good. Once the line is clear, they find each other and the letter goes on.
-6. Only noise that I can see on my tone spoils a signal, and a dodge that's announced in time always works.
+6. Only noise that I can see on my tone spoils a signal, and a dodge that's announced in time, as defined below, always works.
 7. However the call ends, I'm shown the text that really arrived and the time that it took.
 
 ### What "in time" means

@@ -19,22 +19,31 @@ It needs a window of at least 72 by 22.
 
 Blue hiss `░` jams a wide tone, amber hum `▒` jams a medium one too, and red crackle `▓` jams them all. A modem that hears nothing for 2.5 seconds goes back to the meeting pitch, `♥`. Under a minute is a good time.
 
+`┊` is the deadline on a healthy call. After a jam, a dodge also needs 0.8 seconds left on the countdown in the status line. While an earlier request is out, a new one waits up to 0.8 seconds for it, so ask that much sooner.
+
 ## What's proved
 For any noise and any moves:
 - What Mabel has received is an exact beginning of the letter. Retries double nothing, nothing is taken back, and every piece that gets through is kept.
 - A call counts as delivered just when she has the whole letter.
 - Her tone changes when a request gets through, to the tone that it asks for. After 25 ticks of silence in a row, which are 2.5 seconds, she's on the meeting tone. Nothing else moves her.
 - The same goes for your tone, with her acknowledgement in place of the request.
+- Every request is for a move that you announced, and was your latest when it went out. Every acknowledgement answers the last request that she heard. So each modem is always on the meeting tone, or on one that you announced and she heard.
+- A signal sets out unspoiled. Noise that jams its tone on any of the four ticks of its crossing garbles it, and nothing else does. It "gets through" if it ends its crossing ungarbled, on the tone that the listener is on. A request may talk over a message of yours, which is then lost.
 
-"Gets through" means that a signal ends its crossing ungarbled, on the tone that the listener is on. That noise earlier in the crossing garbles it, and that nothing else does, is only tested.
+From any state of a call:
+- A request is acknowledged by the end of its round trip if it's in time, as NOTES.md defines that, and only then.
+- With no earlier request out, a dodge works in 0.8 seconds if the modems are together, your tone stays clear that long, and your countdown is at 0.8 seconds or more.
+- Behind an earlier request, a move to another tone goes out when that round trip ends, unless your countdown runs out first. It works if the earlier one is in time, your countdown covers the wait, and the tone that the earlier one asked for is clear for the next 0.8 seconds. If the earlier one was garbled before she heard it and the modems are together, it works if your own tone is clear then, and your countdown covers both the wait and those 0.8 seconds.
+- If the whole line is quiet and you announce nothing new, then within 6.4 seconds the modems are together, and more of the letter has arrived or all of it has.
+
+The proofs stop at the call. They take its noise as given, and count time in ticks. They rely on the tables of which noise jams which width and how far a width reaches, which are only tested. They cover the calls that return: indexes and arithmetic that the compiler can't prove safe are checked at run time.
 
 ## What's only tested
-- The modems find each other again once the line is quiet, and a dodge that's announced in time works.
-- The noise that's drawn is the noise that strikes.
+- The noise that strikes is the line's noise for that tick, and every column of the picture shows its own tick's. A path stops at the first noise that jams it, and its dots hide none that would jam a tone that you're on, aim at or have announced.
+- Only Space and Enter announce a move.
+- If the status line isn't red or screeching, a dodge on clear tones works.
 - On the lines that were tried, the letter arrives even if nobody steers, and steering is much faster.
-- The screens, the keys, the clock, and the text and time that are printed when you leave.
-
-Indexes and arithmetic that the compiler can't prove safe are checked at run time.
+- The tags, the legend, the countdown that's shown, the newest text in the live panel, the other screens and keys, the clock, and the text and time that are shown when a call ends or you leave.
 
 ## The code
-In src/, tone, noise and bands describe the line. protocol, near and far are the modems, and call joins them and has most of the claims. game adds the player. view, scope, link and report draw it.
+In src/, tone, noise and bands describe the line. protocol, near and far are the modems, and call joins them and has most of the claims. dodge and recovery hold the proofs about dodging and meeting again, and the game doesn't run them. game adds the player. view, scope, link and report draw it.
