@@ -117,6 +117,18 @@ test "the answer to a dropped request doesn't cancel a move that's waiting its t
   expect call.near.tone == meeting_tone and call.far.tone == meeting_tone
 }
 
+test "a move can be taken back after it's dropped, while its request or the answer is crossing" {
+  var call = connected()
+  call.pass(24, storm)
+  call.ask_for(high)
+  call.pass(each(1..8), quiet)
+  expect call.near.wanted is none and call.near.tone == meeting_tone
+
+  call.ask_for(meeting_tone)
+  call.pass(2 * round_trip_ticks, quiet)
+  expect call.near.tone == meeting_tone and call.far.tone == meeting_tone
+}
+
 type Span = Int where 1 <= it <= 30
 type Step = ask(Tone) | calm(Span) | burst(Span) | noisy(Span, Spectrum)
 
