@@ -136,6 +136,18 @@ spec fn is_piece_of(letter: [Char], start: Size, piece: [Char]) -> Bool {
   start + piece.size <= letter.size and every i in 0..piece.size { piece[i] == letter[start + i] }
 }
 
+// The near modem is still asking for this tone. Or else it's there, and no request or
+// acknowledgement that's crossing could take either modem anywhere else.
+spec fn is_bound_for(call: Call, tone: Tone) -> Bool {
+  if call.near.wanted is some(wanted) {
+    wanted == tone
+  } else {
+    call.near.tone == tone
+      and (requested(call.outbound) else tone) == tone
+      and (acknowledged(call.inbound) else tone) == tone
+  }
+}
+
 pub fn Call.new(take letter: List<Char>) -> Call {
   claim result.near.letter == old letter and result.far.received.is_empty()
   claim result.announced.is_empty()
@@ -156,6 +168,9 @@ pub fn Call.time(self) -> Duration { tick_length * @ticks }
 // Announces a move. The request talks over any piece of the letter that's still crossing.
 pub fn Call.ask_for(edit self, tone: Tone) {
   claim @announced == old @announced + [tone] and @heard == old @heard
+
+  // An announcement is never ignored, whatever was announced before it.
+  claim is_bound_for(self, tone)
 
   // Asking moves neither modem by itself.
   claim @far == old @far and @near.tone == old @near.tone
@@ -225,6 +240,13 @@ pub fn Call.tick(edit self, noise: Spectrum) {
   claim @announced == old @announced
   claim if is_fresh(@outbound, @near.tone) and requested(@outbound) is some(tone) {
     @announced.last() == tone
+  }
+
+  // Only the end of the countdown can undo the player's choice.
+  claim every tone: Tone {
+    if is_bound_for(old self, tone) and not is_bound_for(self, tone) {
+      old @near.silence == silence_ticks - 1 and @near.silence == silence_ticks
+    }
   }
 
   // A move stays wanted until its own request is acknowledged, or the silence runs out.
