@@ -29,7 +29,7 @@ While an earlier request is out, mine waits for the rest of that round trip, up 
 - Width is part of a tone. Changing it needs a request too, and a modem hears only a signal of its own pitch and width. The meeting tone is narrow.
 - A request talks over any piece of the letter that's crossing, which is sent again later.
 - A request is repeated until it's acknowledged, and dropped when you go back to the meeting pitch. A second one replaces it, but isn't sent until the first one's round trip is over.
-- A request that's already on the line when it's dropped may still be answered. It doesn't hold up a new one.
+- A request that's already on the line when it's dropped may still be answered. It doesn't hold up a new one, and announcing the tone that you're on takes it back.
 - The call is over as soon as Mabel has the last letter, without waiting for her reply.
 - The clock counts the game's ticks, so it stands still during a pause. A window that's too small pauses the call.
 - A path's dots may cover noise, but never noise that would jam the tone that you're on, aim at or have announced.

@@ -132,6 +132,16 @@ pub type Call {
   }
   claim if @near.wanted is not none { @near.asked is not none }
 
+  // A request is only left over if the countdown has just run out or started again. So a move
+  // that's announced behind its acknowledgement can't be dropped before that arrives.
+  claim if @near.wanted is none and @near.asked is not none {
+    @near.is_searching() or @near.silence + @near.ticks_until_turn <= round_trip_ticks
+  }
+  claim if @outbound is not none and @inbound is some(reply) and reply.content is :moving(_) {
+    @near.wanted is not none
+      and (@near.is_searching() or @near.silence <= round_trip_ticks + reply.ticks_crossed)
+  }
+
 spec fn is_piece_of(letter: [Char], start: Size, piece: [Char]) -> Bool {
   start + piece.size <= letter.size and every i in 0..piece.size { piece[i] == letter[start + i] }
 }
@@ -182,7 +192,7 @@ pub fn Call.ask_for(edit self, tone: Tone) {
     @near.wanted == tone
       and @outbound == old @outbound
       and @near.ticks_until_turn == old @near.ticks_until_turn
-  } else if tone != @near.tone {
+  } else if tone != @near.tone or (old @near.asked is some(dropped) and dropped != tone) {
     @near.wanted == tone and is_fresh(@outbound, @near.tone) and requested(@outbound) == tone
   } else {
     @near == old @near and @outbound == old @outbound

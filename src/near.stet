@@ -26,7 +26,8 @@ pub fn Near.is_searching(self) -> Bool { @silence == silence_ticks }
 // A request doesn't wait for its turn, unless it would talk over an earlier request.
 pub fn Near.ask_for(edit self, tone: Tone) {
   if @wanted is none {
-    if tone == @tone { return }
+    // Even staying put has to be asked for, if a dropped request may still be answered.
+    if tone == @tone and (@asked is none or @asked == tone) { return }
     @ticks_until_turn = 0
   }
 
