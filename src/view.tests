@@ -171,6 +171,19 @@ test "a window that's too small puts the call on hold" {
   expect player.screen().contains("ON HOLD") and player.game.call.ticks == 10
 }
 
+test "a hang-up in a window that's too small gives the time, and says how to read the text" {
+  var player = Player.new()
+  player.wait(100)
+  player.resize((40, 8))
+  player.press("q")
+  expect screen_words(player.screen()).contains("You hung up after 0:10.0, with 48 of 575 letters")
+  expect screen_words(player.screen()).contains("at least 72 by 22")
+  player.resize((80, 24))
+  expect panel_words(player.screen()) == player.game.received_text().trim()
+}
+
+fn screen_words(screen: Str) -> Text { screen.words().list().join(" ") }
+
 test "every screen can be drawn at any size, whatever is pressed" (
   columns: u8,
   rows: u8,
