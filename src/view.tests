@@ -184,6 +184,34 @@ test "a hang-up in a window that's too small gives the time, and says how to rea
 
 fn screen_words(screen: Str) -> Text { screen.words().list().join(" ") }
 
+// From a window that just has room for a few sentences, to one that's well over the minimum.
+type Columns = Int where 30 <= it <= 100
+type Rows = Int where 8 <= it <= 30
+
+test "an ending has the time, and either the whole text or the window size that it needs" (
+  columns: Columns,
+  rows: Rows,
+  line: bands.LineNumber,
+  ticks: u8,
+  is_redial: Bool,
+) {
+  var player = Player.new((columns, rows))
+  player.game = Game.new(line)
+  if is_redial {
+    while player.game.phase is :live { player.game.tick() }
+    player.game = player.game.redialed()
+  }
+
+  // The longer calls are delivered before this hangs up.
+  for _ in 0..10 * Int(ticks) { player.game.tick() }
+  player.game.hang_up()
+  screen = player.screen()
+  expect screen_words(screen).contains(report.outcome(player.game))
+  if not screen_words(screen).contains("at least 72 by 22") or (columns >= 72 and rows >= 22) {
+    expect panel_words(screen) == player.game.received_text().trim()
+  }
+}
+
 test "every screen can be drawn at any size, whatever is pressed" (
   columns: u8,
   rows: u8,
