@@ -32,6 +32,7 @@ While an earlier request is out, mine waits for the rest of that round trip, up 
 - A request that's already on the line when it's dropped may still be answered. It doesn't hold up a new one, and announcing the tone that you're on takes it back.
 - The call is over as soon as Mabel has the last letter, without waiting for her reply.
 - The clock counts the game's ticks, so it stands still during a pause. A window that's too small pauses the call.
+- In a window that's too small, the ending gives the time and the count of letters, and says how to read the text.
 - A path's dots may cover noise, but never noise that would jam the tone that you're on, aim at or have announced.
 - Every line is quiet for its first 3.5 seconds.
 - The best time on a line lasts only while you keep redialing it. Nothing is saved.

@@ -28,15 +28,13 @@ pub fn show(edit game: Game) {
   match game.phase {
     :undialed => title_screen(edit game)
     :live | :paused => ui.with_size((columns, rows) => {
-      if columns < min_columns or rows < min_rows {
-        too_small(edit game)
-      } else {
-        call_screen(edit game)
-      }
+      if has_room(columns, rows) { call_screen(edit game) } else { too_small(edit game) }
     })
     :delivered | :hung_up => ending_screen(edit game)
   }
 }
+
+fn has_room(columns: Size, rows: Size) -> Bool { columns >= min_columns and rows >= min_rows }
 
 fn title_screen(edit game: Game) {
   ui.spacer()
@@ -104,6 +102,16 @@ fn call_screen(edit game: Game) {
 
 // No key that's used to steer does anything here, since the call may end in the middle of a dodge.
 fn ending_screen(edit game: Game) {
+  ui.with_size((columns, rows) => {
+    if has_room(columns, rows) { full_ending(game) } else { short_ending(game) }
+  })
+
+  if ui.is_pressed(:char('r')) { game = game.redialed() }
+  if ui.is_pressed(:char('n')) { game = Game.new((game.line + 1) % line_count) }
+  if ui.is_pressed(:char('q')) { ui.quit() }
+}
+
+fn full_ending(game: Game) {
   header(game)
   ui.column(height: :fill, gap: 1, padding: (1, 1), () => {
     ui.label(report.outcome(game), style: strong, align: :center)
@@ -116,9 +124,14 @@ fn ending_screen(edit game: Game) {
   })
 
   key_help([("r", "redial this line"), ("n", "try the next line"), ("q", "quit")])
-  if ui.is_pressed(:char('r')) { game = game.redialed() }
-  if ui.is_pressed(:char('n')) { game = Game.new((game.line + 1) % line_count) }
-  if ui.is_pressed(:char('q')) { ui.quit() }
+}
+
+fn short_ending(game: Game) {
+  ui.text(report.outcome(game), style: strong)
+  ui.text(
+    "To read what Mabel received, make the window at least {min_columns} by {min_rows}, or press q "
+      + "to quit and print it."
+  )
 }
 
 fn steer(edit game: Game) {
