@@ -10,7 +10,7 @@
 2. The far modem only moves when my request gets through, or to go back to the meeting pitch.
 3. After a fixed silence, and no sooner, the far modem is back on the meeting pitch.
 4. My own tone only moves when the far end's acknowledgement gets through, or after that same silence.
-5. The modems are never lost for good. Once the line is clear, they find each other and the letter goes on.
+5. The modems are never lost for good. Once noise leaves my tone alone, they find each other and the letter goes on.
 6. Only noise that I can see on my tone spoils a signal, and a dodge that's announced in time, as defined below, always works.
 7. However the call ends, I'm shown the text that really arrived and the time that it took.
 

@@ -35,7 +35,7 @@ From any state of a call:
 - A request is acknowledged by the end of its round trip if it's in time, as NOTES.md defines that, and only then.
 - With no earlier request out, a dodge works in 0.8 seconds if the modems are together, your tone stays clear that long, and your countdown is at 0.8 seconds or more.
 - Behind an earlier request, one for a different tone goes out when that round trip ends, unless your countdown runs out first. It works if the earlier one is in time, your countdown covers the wait, and the tone that the earlier one asked for is clear for the next 0.8 seconds. If the earlier one has been garbled on its way out, the modems are together and no acknowledgement is crossing, it works if your own tone is clear then, and your countdown covers both the wait and those 0.8 seconds.
-- If the whole line is quiet and you announce nothing new, then within 6.4 seconds the modems are together, and more of the letter has arrived or all of it has.
+- If no noise jams the tone that you're on, wherever that moves, and you announce nothing new, then within 6.4 seconds the modems are together, and more of the letter has arrived or all of it has.
 
 The proofs stop at the call. They take its noise as given, and count time in ticks. They rely on the tables of which noise jams which width and how far a width reaches, which are only tested. They cover the calls that return: indexes and arithmetic that the compiler can't prove safe are checked at run time.
 

@@ -1,4 +1,3 @@
-import ./noise { Spectrum }
 import ./tone { pitch_count }
 
 const storm = Spectrum { pitches: [:crackle; pitch_count] }
@@ -10,7 +9,11 @@ test "after a split, the ends meet again and the letter goes on" {
   call.tick(storm)
   expect call.near.tone != call.far.tone
 
+  // Noise on every other pitch makes no difference.
+  var elsewhere = storm
+  elsewhere.pitches[meeting_tone.pitch] = :clear
+
   // She's back after 2.9 seconds, in time for the fifth try of the request.
-  recover(edit call)
+  recover(edit call, [each(quiet, elsewhere); recovery_ticks])
   expect call.time() == 4.8s and call.far.received == "Dearest Mabe".char_list()
 }
