@@ -23,7 +23,7 @@ Blue hiss `░` jams a wide tone, amber hum `▒` jams a medium one too, and red
 
 ## What's proved
 For any noise and any moves:
-- What Mabel has received is an exact beginning of the letter. Retries double nothing, nothing is taken back, and every piece that gets through is kept.
+- What Mabel has received is an exact beginning of the letter. Retries double nothing, nothing is taken back, and she keeps just the pieces that get through.
 - A call counts as delivered just when she has the whole letter.
 - Her tone changes when a request gets through, to the tone that it asks for. After 25 ticks of silence in a row, which are 2.5 seconds, she's on the meeting tone. Nothing else moves her.
 - The same goes for your tone, with her acknowledgement in place of the request.

@@ -207,12 +207,14 @@ pub fn Call.ask_for(edit self, tone: Tone) {
 pub fn Call.tick(edit self, noise: Spectrum) {
   claim @ticks == old @ticks + 1 and @near.letter == old @near.letter
 
-  // Nothing that has arrived is taken back, and a piece that gets through is kept.
+  // Nothing that has arrived is taken back. A piece that gets through is kept, and nothing else is.
   claim @far.received.size >= old @far.received.size
   claim if old @outbound is some(signal)
       and gets_through(signal, noise, old @far.tone)
       and signal.content is :text(start, letters) {
-    @far.received.size >= start + letters.size
+    @far.received.size == max(old @far.received.size, start + letters.size)
+  } else {
+    @far.received == old @far.received
   }
 
   // The far modem moves when a request gets through or the silence runs out, and only then.
