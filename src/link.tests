@@ -57,6 +57,17 @@ test "the status says whether a late dodge was lost going out or coming back" {
   expect status(call, high).text == expected
 }
 
+test "a jam is shown until Mabel is heard again, even while a retry is crossing unspoiled" {
+  var call = connected()
+  call.run_for(round_trip_ticks, storm)
+  for _ in 0..round_trip_ticks {
+    expect status(call, meeting_tone).text.starts_with("JAMMED! The letter")
+    call.tick(quiet)
+  }
+
+  expect status(call, meeting_tone).text.starts_with("Sending")
+}
+
 test "in a long storm Mabel gives up first, and then the player does" {
   var call = connected()
   call.ask_for(high)

@@ -13,6 +13,16 @@ fn played(take game: Game, width: Width) -> Game {
   game
 }
 
+test "a delivery is reported with its line, and Mabel's answer suits how the call went" {
+  game = played(Game.new(2), :narrow)
+  expect outcome(game) == "Delivered in 2:25.2: all 570 letters, on line 2."
+  expect answer(game).starts_with("Lovely, Walter.")
+
+  var abandoned = game.redialed()
+  abandoned.hang_up()
+  expect answer(abandoned) == "Walter? Walter, are you there?"
+}
+
 test "only a faster delivery beats the best time" {
   slow = played(Game.new(0), :narrow)
   best = stopwatch(slow.call.time())

@@ -50,6 +50,14 @@ test "the arrows or WASD aim, and Space or Enter announces" {
   expect player.game.call.far.tone == Tone { pitch: 8, width: :medium }
 }
 
+test "the screen shows what's on the wire, and the status for the player's aim" {
+  var player = Player.new((min_columns, min_rows))
+  player.wait(8)
+  player.press(up)
+  expect player.screen().contains("» Dear »")
+  expect player.screen().contains("Press Space to announce 2000 Hz narrow.")
+}
+
 test "no other key announces the aim" {
   var player = Player.new()
   player.press("{up}{right}{down}{left}wdsa{up}pp\tnrx")
@@ -72,7 +80,7 @@ test "p holds the call, and nothing can be announced meanwhile" {
 test "q hangs up and shows what arrived, and a second q quits" {
   var player = Player.new()
   player.wait(20)
-  player.press("q")
+  player.press(each("q", "pq"))
   expect player.screen().contains("You hung up after 0:02.0")
   expect player.screen().contains("│ Dearest  ")
   player.press(" \rwasdp{up}")
@@ -99,6 +107,14 @@ test "r dials the same line again, and n dials the next" {
   player.press("q{key}")
   player.wait(3)
   expect player.game.line == line and player.game.call.ticks == 3
+}
+
+test "after a redial, the ending shows the best time" {
+  var player = Player.new((min_columns, min_rows))
+  while player.game.phase is :live { player.game.tick() }
+  best = report.stopwatch(player.game.call.time())
+  player.press("rq")
+  expect player.screen().contains("Your best on this line is {best}.")
 }
 
 // The words inside the panel, whichever rows they were wrapped onto.
