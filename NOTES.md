@@ -3,7 +3,8 @@
 ## Open questions about the spec
 - The spec gives only the far modem a way back to the meeting pitch. The near one goes back too, after the same silence, or the two could never meet.
 - The spec doesn't say which pitch an acknowledgement uses. It goes out on the old one, so a late dodge can lose it after the far modem has moved.
-- The spec doesn't say whether the player is warned of a dodge that can't be in time. It's sent anyway, and may split the ends. The status line shows the countdown, but `┊` stays 0.8 seconds ahead, even while a new request would have to wait.
+- The spec doesn't say whether the player is warned of a dodge that can't be in time. It's sent anyway, and may split the ends. The status line shows the countdown, but `┊` stays 0.8 seconds ahead, even while a new request would have to wait. So a second dodge can split the ends though no noise on either tone has reached `┊`: on line 0, announce a step up at 55.2 seconds and another at 55.5. The marker could move out by the wait, and turn red when the countdown is too short.
+- The spec doesn't say what happens to a move that's waiting when the countdown runs out. It's dropped, even on the meeting tone, and even if it takes back a request that's still crossing. That request may then be answered, which leaves both modems on the tone that was taken back. A move that's announced on the meeting tone could be kept instead, however old it gets.
 
 ## Rules that must always hold
 1. What has arrived is always an exact beginning of my letter. Nothing is doubled, skipped or taken back.
@@ -31,7 +32,7 @@ While an earlier request is out, mine waits for the rest of that round trip, up 
 - A request is repeated until it's acknowledged, and dropped when you go back to the meeting pitch. A second one replaces it, but isn't sent until the first one's round trip is over.
 - A request that's already on the line when it's dropped may still be answered. It doesn't hold up a new one, and announcing the tone that you're on takes it back.
 - The call is over as soon as Mabel has the last letter, without waiting for her reply.
-- The clock counts the game's ticks, so it stands still during a pause. A window that's too small pauses the call.
+- The clock counts the game's ticks, so it stands still during a pause. A window that's too small pauses the call. After Ctrl-Z, the call goes on as soon as the program does.
 - In a window that's too small, the ending gives the time and the count of letters, and says how to read the text.
 - A path's dots may cover noise, but never noise that would jam the tone that you're on, aim at or have announced.
 - Every line is quiet for its first 3.5 seconds.

@@ -116,3 +116,20 @@ test "on line 8117, a dodge with 0.6 seconds on the countdown is late, though th
   while game.call.time() < 7.3s { game.tick() }
   expect game.call.tones() == (meeting_tone, second)
 }
+
+test "on line 0, a second dodge is late because it waits, though no noise has reached the marker" {
+  first = meeting_tone.raised()
+  second = first.raised()
+  var game = Game.new(0)
+  while game.call.time() < 55.2s { game.tick() }
+  game.aim = first
+  game.announce()
+  while game.call.time() < 55.5s { game.tick() }
+  ahead = List.filled_by(8, tick => game.noise_in(tick + 1))
+  expect ahead.all(noise => not noise.jams(meeting_tone) and not noise.jams(first))
+
+  game.aim = second
+  game.announce()
+  while game.call.time() < 56.8s { game.tick() }
+  expect game.call.tones() == (first, second)
+}
