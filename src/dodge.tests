@@ -1,6 +1,7 @@
 import ./game { Game }
 import ./link
 import ./noise { quiet }
+import ./playing { announce_at, wait_until }
 import ./tone { pitch_count }
 
 const high = Tone { pitch: 10, width: :medium }
@@ -132,4 +133,25 @@ test "on line 0, a second dodge is late because it waits, though no noise has re
   game.announce()
   while game.call.time() < 56.8s { game.tick() }
   expect game.call.tones() == (first, second)
+}
+
+test "on line 0, a take-back that's waiting outlasts the countdown on the meeting tone" {
+  above = meeting_tone.raised()
+  var game = Game.new(0)
+  announce_at(edit game, 14.3s, above)
+  announce_at(edit game, 14.4s, meeting_tone)
+  wait_until(edit game, 15.1s)
+  expect game.call.tones() == (above, above)
+  wait_until(edit game, 15.9s)
+  expect game.call.tones() == (meeting_tone, meeting_tone)
+}
+
+test "on line 0, a garbled request is tried again after the countdown on the meeting tone" {
+  above = meeting_tone.raised()
+  var game = Game.new(0)
+  announce_at(edit game, 13.7s, above)
+  wait_until(edit game, 14s)
+  expect game.call.outbound?.is_garbled == true
+  wait_until(edit game, 15.3s)
+  expect game.call.tones() == (above, above)
 }
