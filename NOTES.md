@@ -4,7 +4,6 @@
 - The spec gives only the far modem a way back to the meeting pitch. The near one goes back too, after the same silence, or the two could never meet.
 - The spec doesn't say which pitch an acknowledgement uses. It goes out on the old one, so a late dodge can lose it after the far modem has moved.
 - The spec doesn't say whether the player is warned of a dodge that can't be in time. It's sent anyway, and may split the ends. The status line shows the countdown, but `┊` stays 0.8 seconds ahead, even while a new request would have to wait. So a second dodge can split the ends though no noise on either tone has reached `┊`: on line 0, announce a step up at 55.2 seconds and another at 55.5. The marker could move out by the wait, and turn red when the countdown is too short.
-- The spec doesn't say what happens to a move that's waiting when the countdown runs out. It's dropped, even on the meeting tone, and even if it takes back a request that's still crossing. That request may then be answered, which leaves both modems on the tone that was taken back. A move that's announced on the meeting tone could be kept instead, however old it gets.
 
 ## Rules that must always hold
 1. What has arrived is always an exact beginning of my letter. Nothing is doubled, skipped or taken back.
@@ -14,6 +13,7 @@
 5. The modems are never lost for good. Once noise leaves my tone alone, they find each other and the letter goes on.
 6. Only noise that I can see on my tone spoils a signal, and a dodge that's announced in time, as defined below, always works.
 7. However the call ends, I'm shown the text that really arrived and the time that it took.
+8. My latest announcement is only ever dropped when the countdown takes me off another tone and back to the meeting tone.
 
 ### What "in time" means
 A request has a round trip of 0.8 seconds from when it goes out, which is as soon as I announce it unless an earlier one is still out. It's in time just when all of these hold:

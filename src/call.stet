@@ -254,10 +254,13 @@ pub fn Call.tick(edit self, noise: Spectrum) {
     @announced.last() == tone
   }
 
-  // Only the end of the countdown can undo the player's choice.
+  // The player's choice is only undone when the countdown takes them off another tone.
   claim every tone: Tone {
     if is_bound_for(old self, tone) and not is_bound_for(self, tone) {
-      old @near.silence == silence_ticks - 1 and @near.silence == silence_ticks
+      old @near.silence == silence_ticks - 1
+        and @near.silence == silence_ticks
+        and old @near.tone != meeting_tone
+        and @near.tone == meeting_tone
     }
   }
 
