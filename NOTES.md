@@ -21,7 +21,7 @@ A request has a round trip of 0.8 seconds from when it goes out, which is as soo
 - Mabel is on that tone when it reaches her, so we aren't split.
 - My countdown to the meeting pitch lasts until her answer is due. That takes 0.8 seconds or more, unless I'm on the meeting tone already, or a reply that's crossing starts the countdown again.
 
-While an earlier request is out, mine waits for the rest of that round trip, up to 0.8 seconds. It's dropped if my countdown runs out meanwhile. Otherwise it goes out on the tone that I'm on by then, and the same three things decide. So:
+While an earlier request is out, mine waits for the rest of that round trip, up to 0.8 seconds. It's dropped if my countdown takes me off another tone meanwhile. Otherwise it goes out on the tone that I'm on by then, and the same three things decide. So:
 - If the earlier one is in time, the tone that it asked for has to be clear for the 0.8 seconds after the wait.
 - If Mabel never hears the earlier one, my present tone has to be clear then, and it's enough that my countdown covers the wait and 0.8 seconds more.
 - If she moves and her answer is lost, we're split, and mine is late.
@@ -29,7 +29,8 @@ While an earlier request is out, mine waits for the rest of that round trip, up 
 ## Other rules
 - Width is part of a tone. Changing it needs a request too, and a modem hears only a signal of its own pitch and width. The meeting tone is narrow.
 - A request talks over any piece of the letter that's crossing, which is sent again later.
-- A request is repeated until it's acknowledged, and dropped when you go back to the meeting pitch. A second one replaces it, but isn't sent until the first one's round trip is over.
+- A request is repeated until it's acknowledged. A second one replaces it, but isn't sent until the first one's round trip is over.
+- The countdown drops your move when it takes you off another tone. On the meeting tone it drops nothing, so the move stays wanted, however old, until it's acknowledged or replaced.
 - A request that's already on the line when it's dropped may still be answered. It doesn't hold up a new one, and announcing the tone that you're on takes it back.
 - The call is over as soon as Mabel has the last letter, without waiting for her reply.
 - The clock counts the game's ticks, so it stands still during a pause. A window that's too small pauses the call. After Ctrl-Z, the call goes on as soon as the program does.

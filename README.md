@@ -28,7 +28,7 @@ For any noise and any moves:
 - Her tone changes when a request gets through, to the tone that it asks for. After 25 ticks of silence in a row, which are 2.5 seconds, she's on the meeting tone. Nothing else moves her.
 - The same goes for your tone, with her acknowledgement in place of the request.
 - Every request is for a move that you announced, and was your latest when it went out. Every acknowledgement answers the last request that she heard. So each modem is always on the meeting tone, or on one that you announced and she heard.
-- No announcement is ignored. Until you announce another or your countdown runs out, your modem either still wants that tone, or is on it with no request or acknowledgement crossing for any other.
+- No announcement is ignored. Until you announce another, or your countdown takes you off another tone and back to the meeting tone, your modem either still wants that tone, or is on it with no request or acknowledgement crossing for any other.
 - A signal sets out unspoiled. Noise that jams its tone on any of the four ticks of its crossing garbles it, and nothing else does. It "gets through" if it ends its crossing ungarbled, on the tone that the listener is on. A request may talk over a message of yours, which is then lost.
 
 From any state of a call:

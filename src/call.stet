@@ -264,14 +264,14 @@ pub fn Call.tick(edit self, noise: Spectrum) {
     }
   }
 
-  // A move stays wanted until its own request is acknowledged, or the silence runs out.
+  // A move stays wanted until its own request is acknowledged, or the player has to fall back.
   claim @near.wanted
     == if old @inbound is some(signal) and gets_through(signal, noise, old @near.tone) {
       is_answered = signal.content is :moving(agreed)
         and old @near.wanted == agreed
         and old @near.asked == agreed
       if is_answered { none } else { old @near.wanted }
-    } else if old @near.silence == silence_ticks - 1 {
+    } else if old @near.silence == silence_ticks - 1 and old @near.tone != meeting_tone {
       none
     } else {
       old @near.wanted

@@ -7,6 +7,7 @@ import ./tone { pitch_count }
 // No two letters are alike, so one that's doubled or skipped always shows.
 const alphabet = "abcdefghijklmnopqrstuvwxyzABCDEFGHIJKLMNOPQRSTUVWXYZ0123456789àéîõü♥"
 const high = Tone { pitch: 10, width: :medium }
+const low = Tone { pitch: 2, width: :narrow }
 const storm = Spectrum { pitches: [:crackle; pitch_count] }
 
 fn Call.pass(edit self, ticks: Int, noise: Spectrum) {
@@ -100,16 +101,26 @@ test "a dodge that's later still moves neither end, and is tried again" {
   expect call.near.tone == high and call.far.tone == high
 }
 
-test "the answer to a dropped request doesn't cancel a move that's waiting its turn" {
+// Both ends are on this tone. Mabel has just heard a piece, and her reply has yet to cross.
+fn answering_on(tone: Tone) -> Call {
   var call = connected()
-  call.pass(12, storm)
+  call.ask_for(tone)
+  call.pass(round_trip_ticks + crossing_ticks, quiet)
+  call
+}
+
+test "the answer to an earlier request doesn't cancel a move that's waiting its turn" {
+  home = each(meeting_tone, low)
+  var call = answering_on(home)
+  call.pass(8, storm)
   call.ask_for(high)
   call.ask_for(meeting_tone)
   call.pass(round_trip_ticks, storm)
 
-  // The request to stay put gets through, but the countdown runs out and drops it.
+  // The second request gets through. The countdown runs out, and drops it on any other tone.
   call.pass(5, quiet)
-  expect call.near.wanted is none and call.inbound?.content == :moving(meeting_tone)
+  expect (call.near.wanted is none) == (home != meeting_tone)
+  expect call.inbound?.content == :moving(meeting_tone)
 
   call.ask_for(high)
   call.ask_for(meeting_tone)
@@ -117,11 +128,23 @@ test "the answer to a dropped request doesn't cancel a move that's waiting its t
   expect call.near.tone == meeting_tone and call.far.tone == meeting_tone
 }
 
-test "a move can be taken back after it's dropped, while its request or the answer is crossing" {
+test "a move can be taken back after the countdown, while its request or the answer is crossing" {
   var call = connected()
   call.pass(24, storm)
   call.ask_for(high)
   call.pass(each(1..8), quiet)
+  expect call.near.wanted == high and call.near.tone == meeting_tone
+
+  call.ask_for(meeting_tone)
+  call.pass(2 * round_trip_ticks, quiet)
+  expect call.near.tone == meeting_tone and call.far.tone == meeting_tone
+}
+
+test "a dropped move can be taken back, until its request reaches Mabel" {
+  var call = answering_on(low)
+  call.pass(20, storm)
+  call.ask_for(high)
+  call.pass(each(1..crossing_ticks), quiet)
   expect call.near.wanted is none and call.near.tone == meeting_tone
 
   call.ask_for(meeting_tone)

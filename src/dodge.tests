@@ -92,13 +92,22 @@ test "if the answer to the first is lost, the second is late however clear the l
   expect call.tones() == (meeting_tone, high)
 }
 
-test "a second dodge is dropped if the countdown runs out while it waits" {
-  (ticks_left, tone) = each((8, low), (7, high))
-  var call = settled_on(meeting_tone)
-  call.wait(25 - ticks_left, storm)
+test "a second dodge is dropped if the countdown takes the player off their tone while it waits" {
+  (ticks_left, tones) = each((8, (low, low)), (7, (meeting_tone, high)))
+  var call = settled_on(meeting_tone.raised())
+  call.wait(4, quiet)
+  call.wait(21 - ticks_left, storm)
   call.ask_for(high)
   dodge_again(edit call, low, calm, calm)
-  expect call.tones() == (tone, tone)
+  expect call.tones() == tones and call.near.wanted is none
+}
+
+test "on the meeting tone, the countdown doesn't matter to a second dodge either" {
+  var call = settled_on(meeting_tone)
+  call.wait(each(0..30), storm)
+  call.ask_for(high)
+  dodge_again(edit call, low, calm, calm)
+  expect call.tones() == (low, low)
 }
 
 test "on line 8117, a dodge with 0.6 seconds on the countdown is late, though the tone is clear" {

@@ -53,7 +53,7 @@ pub fn Near.listen(edit self, heard: Reply?) {
 fn Near.hear_nothing(edit self) {
   if @is_searching() { return }
   @silence += 1
-  if @silence == silence_ticks {
+  if @silence == silence_ticks and @tone != meeting_tone {
     @tone = meeting_tone
 
     // The noise has moved on since the player chose that tone.
