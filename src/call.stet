@@ -114,15 +114,11 @@ pub type Call {
   // crossing earlier.
   claim @far.silence <= @near.silence + crossing_ticks
 
-  // A signal is on the near modem's tone, unless that has fallen back, or heard a reply, since this
-  // round trip began.
+  // A signal is on the near modem's tone, unless that has fallen back since it set out.
   claim if @outbound is some(signal) and signal.tone != @near.tone {
-    (@near.tone == meeting_tone or @near.silence < signal.ticks_crossed)
-      and if @inbound is some(reply) { reply.tone != @near.tone }
+    @near.is_searching() and @near.wanted is none and @inbound?.tone != @near.tone
   }
-  claim if @inbound is some(reply) and reply.tone != @near.tone {
-    @near.tone == meeting_tone or @near.silence < crossing_ticks + reply.ticks_crossed
-  }
+  claim if @inbound is some(reply) and reply.tone != @near.tone { @near.is_searching() }
 
   // The near modem knows which request is out, and has one out whenever it wants to move.
   claim if @outbound is not none {
@@ -132,14 +128,13 @@ pub type Call {
   }
   claim if @near.wanted is not none { @near.asked is not none }
 
-  // A request is only left over if the countdown has just run out or started again. So a move
-  // that's announced behind its acknowledgement can't be dropped before that arrives.
+  // A request is only dropped when the near modem leaves the tone that it went out on. So the only
+  // acknowledgement that it can hear is for the request that it's waiting on.
   claim if @near.wanted is none and @near.asked is not none {
-    @near.is_searching() or @near.silence + @near.ticks_until_turn <= round_trip_ticks
+    @near.is_searching() and @outbound?.tone != @near.tone and @inbound?.tone != @near.tone
   }
   claim if @outbound is not none and @inbound is some(reply) and reply.content is :moving(_) {
-    @near.wanted is not none
-      and (@near.is_searching() or @near.silence <= round_trip_ticks + reply.ticks_crossed)
+    @near.wanted is not none and reply.tone != @near.tone
   }
 
 spec fn is_piece_of(letter: [Char], start: Size, piece: [Char]) -> Bool {

@@ -43,9 +43,7 @@ pub fn Near.listen(edit self, heard: Reply?) {
     :received(count) => @confirmed = count
     :moving(tone) => {
       @tone = tone
-
-      // This may answer a request that was dropped, while one for another tone is still out.
-      if @wanted == tone and @asked == tone { @wanted = none }
+      if @wanted == tone { @wanted = none }
     }
   }
 }
