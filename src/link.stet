@@ -94,7 +94,13 @@ pub fn status(call: Call, aim: Tone) -> Run {
   }
 
   if call.near.is_searching() {
-    return Run { text: "Screeching for Mabel on {meeting}...", style: far_style }
+    text = if call.near.wanted is some(tone) {
+      "Screeching for Mabel, and asking for {tone}..."
+    } else {
+      "Screeching for Mabel on {meeting}..."
+    }
+
+    return Run { text, style: far_style }
   }
 
   if is_jammed(call) {

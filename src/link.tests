@@ -1,4 +1,6 @@
+import ./game { Game }
 import ./noise { Spectrum, quiet }
+import ./playing { announce_at, wait_until }
 import ./tone { Tone, pitch_count }
 
 const high = Tone { pitch: 10, width: :medium }
@@ -86,4 +88,16 @@ test "after a late dodge, the player screeches while Mabel is still away" {
   call.run_for(21, storm)
   expect status(call, high).text
     == "SCREECH! Mabel is on 2600 Hz medium. She goes back to 1800 Hz in 0.4s."
+}
+
+fn status_at(edit game: Game, time: Duration) -> Text {
+  wait_until(edit game, time)
+  status(game.call, game.aim).text
+}
+
+test "on line 0, a screech names the move that's still wanted, and not the aim" {
+  var game = Game.new(0)
+  announce_at(edit game, 13.7s, meeting_tone.raised())
+  game.aim = each(game.aim, high)
+  expect status_at(edit game, 14.6s) == "Screeching for Mabel, and asking for 2000 Hz narrow..."
 }
