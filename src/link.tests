@@ -101,3 +101,15 @@ test "on line 0, a screech names the move that's still wanted, and not the aim" 
   game.aim = each(game.aim, high)
   expect status_at(edit game, 14.6s) == "Screeching for Mabel, and asking for 2000 Hz narrow..."
 }
+
+test "on line 8117, it's a split as soon as Mabel moves, since her answer will come too late" {
+  var game = Game.new(8117)
+  announce_at(edit game, 0s, Tone { pitch: 6, width: :medium })
+  announce_at(edit game, 6.7s, Tone { pitch: 7, width: :medium })
+  expect status_at(edit game, 7.1s)
+    == "SPLIT! Mabel is on 2000 Hz medium. She goes back to 1800 Hz in 2.5s."
+  expect status_at(edit game, 7.3s)
+    == "SCREECH! Mabel is on 2000 Hz medium. She goes back to 1800 Hz in 2.3s."
+  wait_until(edit game, 10.7s)
+  expect game.call.near.tone == meeting_tone and game.call.far.tone == meeting_tone
+}
