@@ -228,3 +228,46 @@ test "whatever has happened, if the status gives no warning then a dodge on clea
     expect trial.near.wanted is none and trial.near.tone == target and trial.far.tone == target
   }
 }
+
+// A jam begins at some point in a round trip, and is followed by a move and a spell of quiet.
+data Trouble { calm: Span, jam: Span, dodge: Tone, after: Span, second_dodge: Tone? }
+
+// The call as it stands after every tick and every announcement.
+fn moments(troubles: [Trouble]) -> List<Call> {
+  var call = Call.new(alphabet.repeat(4).char_list()), seen = List<Call>()
+  for trouble in troubles {
+    steps = List.filled(trouble.calm, Step.calm(1))
+      + List.filled(trouble.jam, Step.burst(1))
+      + [Step.ask(trouble.dodge)]
+      + List.filled(trouble.after, Step.calm(1))
+      + if trouble.second_dodge is some(tone) { [Step.ask(tone)] } else { [] }
+    for step in steps {
+      call.take_step(step)
+      seen.push(call)
+    }
+  }
+
+  seen
+}
+
+// Plays on until the reply that's crossing is due, and says whether the player hears it.
+fn is_answered(call: Call) -> Bool {
+  reply = call.inbound else return false
+  var trial = copy call
+  trial.pass(crossing_ticks - reply.ticks_crossed, quiet)
+  trial.near.silence == 0
+}
+
+test "the status shows a split just when the tones differ, and no answer is about to mend that" (
+  troubles: List<Trouble>,
+) {
+  for call in moments(troubles) {
+    text = link.status(call, call.near.tone).text
+    if call.near.tone != call.far.tone and not is_answered(call) {
+      cry = if call.near.is_searching() { "SCREECH" } else { "SPLIT" }
+      expect text.starts_with("{cry}! Mabel is on {call.far.tone}.")
+    } else {
+      expect not text.contains("Mabel is on")
+    }
+  }
+}
