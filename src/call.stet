@@ -170,6 +170,12 @@ pub fn Call.is_delivered(self) -> Bool {
 
 pub fn Call.time(self) -> Duration { tick_length * @ticks }
 
+// A reply is crossing, unspoiled so far, and the player will be on its tone when it's due.
+pub fn Call.is_reply_coming(self) -> Bool {
+  reply = @inbound else return false
+  not reply.is_garbled and @near.tone_in(crossing_ticks - reply.ticks_crossed) == reply.tone
+}
+
 // Announces a move. The request talks over any piece of the letter that's still crossing.
 pub fn Call.ask_for(edit self, tone: Tone) {
   claim @announced == old @announced + [tone] and @heard == old @heard

@@ -66,9 +66,7 @@ fn countdown(silence: Silence) -> Text {
 
 // The ends also differ for a moment in every good move, while the acknowledgement is crossing.
 fn is_split(call: Call) -> Bool {
-  is_agreeing =
-    call.inbound is some(signal) and signal.content is :moving(_) and not signal.is_garbled
-  call.near.tone != call.far.tone and not is_agreeing
+  call.near.tone != call.far.tone and not call.is_reply_coming()
 }
 
 // On a good line, a message or its reply is always crossing, and no round trip goes unanswered.

@@ -23,6 +23,11 @@ pub fn Near.new(take letter: List<Char>) -> Near { Near { letter } }
 // It screeches on the meeting tone until it's answered. That's also how a call begins.
 pub fn Near.is_searching(self) -> Bool { @silence == silence_ticks }
 
+// The tone that it will be listening on this many ticks from now, if it hears nothing before then.
+pub fn Near.tone_in(self, ticks: Int) -> Tone {
+  if @silence + ticks > silence_ticks { meeting_tone } else { @tone }
+}
+
 // A request doesn't wait for its turn, unless it would talk over an earlier request.
 pub fn Near.ask_for(edit self, tone: Tone) {
   if @wanted is none {
