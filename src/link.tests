@@ -113,3 +113,15 @@ test "on line 8117, it's a split as soon as Mabel moves, since her answer will c
   wait_until(edit game, 10.7s)
   expect game.call.near.tone == meeting_tone and game.call.far.tone == meeting_tone
 }
+
+test "on line 0, a jam on the meeting tone has no countdown" {
+  var game = Game.new(0)
+  expect status_at(edit game, 13s) == "JAMMED! The letter isn't getting through."
+}
+
+test "on line 8117, a jam on a wider tone of the meeting pitch still has one" {
+  var game = Game.new(8117)
+  announce_at(edit game, 0s, Tone { pitch: 6, width: :medium })
+  expect status_at(edit game, 6.5s)
+    == "JAMMED! The letter isn't getting through. Back to 1800 Hz in 0.8s."
+}
