@@ -271,3 +271,28 @@ test "the status shows a split just when the tones differ, and no answer is abou
     }
   }
 }
+
+// How long it takes the player to be moved, if nothing more gets through.
+fn time_to_fall_back(call: Call) -> Duration? {
+  var trial = copy call
+  for _ in 0..silence_ticks {
+    trial.tick(storm)
+    if trial.near.tone != call.near.tone { return trial.time() - call.time() }
+  }
+
+  none
+}
+
+test "a jam counts down just when the player would be moved, and to that moment" (
+  troubles: List<Trouble>,
+) {
+  for call in moments(troubles) {
+    text = link.status(call, call.near.tone).text
+    if not text.starts_with("JAMMED") { continue }
+    if time_to_fall_back(call) is some(time) {
+      expect text.ends_with("through. Back to 1800 Hz in {time.float_seconds().to_fixed(1)}s.")
+    } else {
+      expect text.ends_with("isn't getting through.")
+    }
+  }
+}
