@@ -33,6 +33,7 @@ While an earlier request is out, mine waits for the rest of that round trip, up 
 - The countdown drops your move when it takes you off another tone. On the meeting tone it drops nothing, so the move stays wanted, however old, until it's acknowledged or replaced. While you screech and aren't split, the status names it.
 - A request that's already on the line when it's dropped may still be answered. It doesn't hold up a new one, and announcing the tone that you're on takes it back.
 - The status says SPLIT or SCREECH whenever the two tones differ, unless Mabel's answer is crossing, unspoiled so far, and you'll still be on its tone when it's due.
+- On the meeting tone, the JAMMED sentence has no countdown.
 - The call is over as soon as Mabel has the last letter, without waiting for her reply.
 - The clock counts the game's ticks, so it stands still during a pause. A window that's too small pauses the call. After Ctrl-Z, the call goes on as soon as the program does.
 - In a window that's too small, the ending gives the time and the count of letters, and says how to read the text.

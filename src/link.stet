@@ -103,11 +103,12 @@ pub fn status(call: Call, aim: Tone) -> Run {
 
   if is_jammed(call) {
     lost = if call.near.wanted is none { "The letter" } else { "Your move" }
-    wait = countdown(call.near.silence)
-    return Run {
-      text: "JAMMED! {lost} isn't getting through. Back to {meeting} in {wait}.",
-      style: alarm,
+    var text = "JAMMED! {lost} isn't getting through."
+    if call.near.tone != meeting_tone {
+      text.add(" Back to {meeting} in {countdown(call.near.silence)}.")
     }
+
+    return Run { text, style: alarm }
   }
 
   if call.near.wanted is some(tone) {

@@ -49,7 +49,7 @@ test "the status follows a good move, which is never called a split" {
 
 test "the status says whether a late dodge was lost going out or coming back" {
   (clear_ticks, expected) = each(
-    (3, "JAMMED! Your move isn't getting through. Back to 1800 Hz in 2.0s."),
+    (3, "JAMMED! Your move isn't getting through."),
     (4, "SPLIT! Mabel is on 2600 Hz medium. She goes back to 1800 Hz in 2.4s."),
   )
   var call = connected()
