@@ -1,5 +1,6 @@
 import ./bands { LineNumber, noise_at }
 import ./noise { Noise }
+import ./playing { announce_at, wait_until }
 
 fn picture(game: Game, columns: Size = 80) -> List<List<Char>> {
   var frame = Frame.new((columns, rows))
@@ -227,5 +228,60 @@ test "the aim is red just when noise jams its first tick of carrying letters" (s
   game = scene.game()
   if game.aim != game.call.near.tone {
     expect (aim_color(game) == alarm.color) == noise_under(game, now_column + 9).jams(game.aim)
+  }
+}
+
+// How many columns right of now the marker stands. Noise may cover its dots, but not its top.
+fn marker(game: Game, columns: Size = 80) -> Int {
+  (picture(game, columns)[0].find('┌') else panic("there's no marker")) - now_column
+}
+
+fn caption(game: Game, columns: Size = 80) -> Text {
+  Text.from_chars(picture(game, columns)[0][now_column + marker(game, columns) + 1..]).trim()
+}
+
+const usual_caption = "announce before the noise gets here"
+const late_caption = "too late to announce"
+
+test "on line 0, the marker moves out to the crackle that would spoil a second dodge" {
+  first = meeting_tone.raised()
+  var game = Game.new(0)
+  announce_at(edit game, 55.2s, first)
+  wait_until(edit game, 55.5s)
+  expect marker(game) == 8
+
+  game.aim = first.raised()
+  expect marker(game) == 13 and caption(game) == usual_caption
+  expect picture(game)[row_of(first.pitch)].find('▓') == now_column + 13
+
+  wait_until(edit game, 56s)
+  expect game.call.near.tone == first and game.call.far.tone == first and marker(game) == 8
+}
+
+test "on line 8117, the marker warns from when the countdown is too short until Mabel is due back" {
+  var game = Game.new(8117)
+  announce_at(edit game, 0s, Tone { pitch: 6, width: :medium })
+  wait_until(edit game, 6.5s)
+  expect caption(game) == usual_caption
+  wait_until(edit game, 6.6s)
+  expect caption(game) == late_caption
+
+  announce_at(edit game, 6.7s, Tone { pitch: 7, width: :medium })
+  while game.call.time() <= 9.2s {
+    expect caption(game) == late_caption
+    game.tick()
+  }
+
+  expect caption(game) == usual_caption
+}
+
+test "on line 0, the marker gives no warning while a take-back waits on the meeting tone" {
+  var game = Game.new(0)
+  announce_at(edit game, 14.3s, meeting_tone.raised())
+  expect caption(game) == usual_caption
+  announce_at(edit game, 14.4s, meeting_tone)
+  while game.call.time() <= 15.9s {
+    expect caption(game) == usual_caption
+    game.tick()
   }
 }
