@@ -1,5 +1,5 @@
 import ./bands { LineNumber, noise_at }
-import ./noise { Noise }
+import ./noise { Noise, quiet }
 import ./playing { announce_at, wait_until }
 
 fn picture(game: Game, columns: Size = 80) -> List<List<Char>> {
@@ -283,5 +283,76 @@ test "on line 0, the marker gives no warning while a take-back waits on the meet
   while game.call.time() <= 15.9s {
     expect caption(game) == usual_caption
     game.tick()
+  }
+}
+
+type Moves = List<(Lull, Tone)> where it.size <= 6
+
+// The game after every tick and announcement, with the player always aiming at their next move.
+fn moments(line: LineNumber, moves: Moves) -> List<Game> {
+  var game = Game.new(line), seen = List<Game>()
+  for _ in 0..bands.opening_ticks { game.tick() }
+  for (lull, tone) in moves {
+    game.aim = tone
+    seen.push(game)
+    for _ in 0..lull {
+      game.tick()
+      seen.push(game)
+    }
+
+    game.announce()
+  }
+
+  seen
+}
+
+test "with no warning and no noise up to the marker, a new move has both modems there by then" (
+  line: LineNumber,
+  moves: Moves,
+) {
+  for game in moments(line, moves) {
+    near = game.call.near
+    if game.aim == (near.wanted else near.tone) or caption(game) != usual_caption { continue }
+    ahead = List.filled_by(marker(game), i => noise_under(game, now_column + 1 + i))
+    if ahead.any(noise => noise.jams(near.tone) or noise.jams(near.asked else near.tone)) {
+      continue
+    }
+
+    var trial = copy game
+    trial.announce()
+    for _ in ahead { trial.tick() }
+    expect trial.call.near.tone == game.aim and trial.call.far.tone == game.aim
+  }
+}
+
+// Announces a tone that's not in use, and plays on a quiet line until its first round trip is over.
+fn would_miss(game: Game) -> Bool {
+  var call = copy game.call
+  used: [Tone?; 5] = [
+    meeting_tone,
+    call.near.tone,
+    call.far.tone,
+    call.near.asked,
+    call.near.wanted,
+  ]
+  fresh = List
+    .filled_by(pitch_count, pitch => Tone { pitch, width: :narrow })
+    .filter(tone => not used.has(tone))[0]
+  call.ask_for(fresh)
+  while call.near.asked != fresh {
+    if call.near.wanted is none { return true }
+    call.tick(quiet)
+  }
+
+  for _ in 0..8 { call.tick(quiet) }
+  call.near.tone != fresh or call.far.tone != fresh
+}
+
+test "whatever the aim, the marker warns just when a move would miss even on a quiet line" (
+  line: LineNumber,
+  moves: Moves,
+) {
+  for game in moments(line, moves) {
+    expect caption(game, 72) == if would_miss(game) { late_caption } else { usual_caption }
   }
 }
