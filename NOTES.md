@@ -3,7 +3,6 @@
 ## Open questions about the spec
 - The spec gives only the far modem a way back to the meeting pitch. The near one goes back too, after the same silence, or the two could never meet.
 - The spec doesn't say which pitch an acknowledgement uses. It goes out on the old one, so a late dodge can lose it after the far modem has moved.
-- The spec doesn't say whether the player is warned of a dodge that can't be in time. It's sent anyway, and may split the ends. The status line shows the countdown, but `┊` stays 0.8 seconds ahead, even while a new request would have to wait. So a second dodge can split the ends though no noise on either tone has reached `┊`: on line 0, announce a step up at 55.2 seconds and another at 55.5. The marker could move out by the wait, and turn red when the countdown is too short.
 
 ## Rules that must always hold
 1. What has arrived is always an exact beginning of my letter. Nothing is doubled, skipped or taken back.
@@ -14,6 +13,7 @@
 6. Only noise that I can see on my tone spoils a signal, and a dodge that's announced in time, as defined below, always works.
 7. However the call ends, I'm shown the text that really arrived and the time that it took.
 8. My latest announcement is only ever dropped when the countdown takes me off another tone and back to the meeting tone.
+9. If the marker `┊` gives no warning, and no noise up to it jams my tone or one that I've asked for, a new move that I announce has both modems on that tone by then.
 
 ### What "in time" means
 A request has a round trip of 0.8 seconds from when it goes out, which is as soon as I announce it unless an earlier one is still out. It's in time just when all of these hold:
@@ -28,6 +28,10 @@ While an earlier request is out, mine waits for the rest of that round trip, up 
 
 ## Other rules
 - Width is part of a tone. Changing it needs a request too, and a modem hears only a signal of its own pitch and width. The meeting tone is narrow.
+- A late dodge is still sent, and may split the ends.
+- `┊` is 0.8 seconds ahead. While a move is outstanding and you aim at a tone other than the last that you announced, it's further out by the time that a new request would wait, so 1.6 seconds ahead at most. The aim's dots and its red tag go by the marker's place.
+- The marker warns just when a move to a fresh tone, announced now, would miss its first round trip even on a quiet line, because your countdown is too short or you're split. That doesn't depend on your aim.
+- Both of the marker's captions show whole at 72 columns, wherever it stands.
 - A request talks over any piece of the letter that's crossing, which is sent again later.
 - A request is repeated until it's acknowledged. A second one replaces it, but isn't sent until the first one's round trip is over.
 - The countdown drops your move when it takes you off another tone. On the meeting tone it drops nothing, so the move stays wanted, however old, until it's acknowledged or replaced. While you screech and aren't split, the status names it.

@@ -12,14 +12,14 @@ It needs a window of at least 72 by 22.
 |-|-|
 | ↑ ↓, or w s | Aim at another pitch |
 | ← →, or a d | Aim narrower or wider. A tone carries 4, 12 or 20 letters at a time |
-| Space or Enter | Announce the move. It takes 0.8 seconds, so do it before the noise reaches `┊` |
+| Space or Enter | Announce the move. Do it before the noise reaches `┊` |
 | p | Pause |
 | q | Hang up, and then quit |
 | r, n | After a call, redial the same line or try the next one |
 
 Blue hiss `░` jams a wide tone, amber hum `▒` jams a medium one too, and red crackle `▓` jams them all. A modem that hears nothing for 2.5 seconds goes back to the meeting pitch, `♥`. Under a minute is a good time.
 
-`┊` is the deadline on a healthy call. After a jam, a dodge also needs 0.8 seconds left on the countdown in the status line. While an earlier request is out, a new one waits up to 0.8 seconds for it, so ask that much sooner.
+`┊` is the deadline for a dodge, which takes 0.8 seconds. While an earlier request is out, a new one waits up to 0.8 seconds for it, so the marker moves out by that much when you aim elsewhere. It turns red and says "too late to announce" when your countdown is too short or the modems are split. You can still try.
 
 ## What's proved
 For any noise and any moves:
@@ -48,4 +48,4 @@ The proofs stop at the call. They take its noise as given, and count time in tic
 - The tags, the legend, the countdown that's shown, the newest text in the live panel, the other screens and keys, the clock, and the text and time that are shown when a call ends or you leave.
 
 ## The code
-In src/, tone, noise and bands describe the line. protocol, near and far are the modems, and call joins them and has most of the claims. dodge and recovery hold the proofs about dodging and meeting again, and the game doesn't run them. game adds the player. view, scope, link and report draw it.
+In src/, tone, noise and bands describe the line. protocol, near and far are the modems, and call joins them and has most of the claims. deadline places the marker, and decides when it warns. dodge and recovery hold the proofs about dodging and meeting again, and the game doesn't run them. game adds the player. view, scope, link and report draw it.

@@ -14,6 +14,11 @@ pub fn Far.new() -> Far {
   Far { tone: meeting_tone, silence: silence_ticks, received: [] }
 }
 
+// The tone that it will be listening on this many ticks from now, if it hears nothing before then.
+pub fn Far.tone_in(self, ticks: Int) -> Tone {
+  if @silence + ticks > silence_ticks { meeting_tone } else { @tone }
+}
+
 // Passes a tick in which nothing was heard.
 pub fn Far.hear_nothing(edit self) {
   claim @silence == min(old @silence + 1, silence_ticks)

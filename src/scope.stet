@@ -1,10 +1,10 @@
 // The picture of the line. Pitch runs upward, and each column to the right is one tick further
 // into the future.
 import extra/tui { Frame, Style }
+import ./deadline
 import ./game { Game }
 import ./noise { Noise, Spectrum, spoils }
 import ./palette { alarm, faint, far_style, near_style, noise_glyph, noise_style, strong }
-import ./protocol { round_trip_ticks }
 import ./tone { Pitch, Tone, hertz, meeting_tone, pitch_count }
 
 // One for each pitch, below a row of captions.
@@ -22,19 +22,21 @@ pub fn draw(edit frame: Frame, game: Game) {
   // The index is the number of ticks from now.
   future = List.filled_by(max(frame.columns - now_column, 1), ticks => game.noise_in(ticks))
   near = game.call.near
+  marker_ticks = deadline.ticks_ahead(game.call, game.aim)
   draw_scale(edit frame)
+  draw_marker(edit frame, now_column + marker_ticks, deadline.is_too_late(game.call))
   draw_noise(edit frame, future)
 
   draw_path(edit frame, game, future, near.tone, from: 1, glyph: "─", style: near_style)
   if game.aim != near.tone {
-    // A move that's announced now starts to carry letters after one round trip.
-    draw_path(edit frame, game, future, game.aim, round_trip_ticks + 1, glyph: "•", style: strong)
+    // A move that's announced now starts to carry letters just past the marker.
+    draw_path(edit frame, game, future, game.aim, marker_ticks + 1, glyph: "•", style: strong)
   }
 
   draw_tag(edit frame, far_column, game.call.far.tone, "Mabel", far_style)
   draw_tag(edit frame, near_column, near.tone, " you ", near_style)
   if game.aim != near.tone {
-    is_doomed = game.noise_in(round_trip_ticks + 1).jams(game.aim)
+    is_doomed = game.noise_in(marker_ticks + 1).jams(game.aim)
     draw_tag(edit frame, aim_column, game.aim, "aim", if is_doomed { alarm } else { strong })
   } else if future[0].jams(near.tone) {
     draw_tag(edit frame, aim_column, near.tone, "×××", alarm)
@@ -44,14 +46,22 @@ pub fn draw(edit frame: Frame, game: Game) {
 fn draw_scale(edit frame: Frame) {
   frame.put(3, 0, "Hz", faint)
   frame.put(now_column - 1, 0, "now", faint)
-  frame.put(now_column + round_trip_ticks, 0, "┌ announce before the noise gets here", faint)
   for pitch in 0..pitch_count {
     frame.put(1, row_of(pitch), "{hertz(pitch)}".pad_start(4), faint)
     frame.put(now_column, row_of(pitch), "│", faint)
-    frame.put(now_column + round_trip_ticks, row_of(pitch), "┊", faint)
   }
 
   frame.put(1, row_of(meeting_tone.pitch), "{hertz(meeting_tone.pitch)}♥", far_style)
+}
+
+fn draw_marker(edit frame: Frame, column: Int, is_too_late: Bool) {
+  style = if is_too_late { alarm } else { faint }
+  caption = if is_too_late { "too late to announce" } else { "announce before the noise gets here" }
+
+  // At its furthest out in the narrowest window, the caption needs the space after the corner.
+  gap = if column + 2 + caption.char_count() <= frame.columns { " " } else { "" }
+  frame.put(column, 0, "┌{gap}{caption}", style)
+  for pitch in 0..pitch_count { frame.put(column, row_of(pitch), "┊", style) }
 }
 
 fn draw_noise(edit frame: Frame, future: [Spectrum]) {

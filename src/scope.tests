@@ -156,7 +156,13 @@ test "a path covers its tone, and stops at the first noise that jams it" (scene:
   game = scene.game()
   cells = picture(game, scene.columns)
   own = path(game, game.call.near.tone, 1, scene.columns)
-  aimed = if game.aim == game.call.near.tone { [] } else { path(game, game.aim, 9, scene.columns) }
+  from = marker(game) + 1
+  aimed = if game.aim == game.call.near.tone {
+    []
+  } else {
+    path(game, game.aim, from, scene.columns)
+  }
+
   for column in now_column..scene.columns {
     for pitch in 0..pitch_count {
       glyph = cells[row_of(pitch)][column]
@@ -227,7 +233,8 @@ test "the aim turns red if the move would land in noise" {
 test "the aim is red just when noise jams its first tick of carrying letters" (scene: Scene) {
   game = scene.game()
   if game.aim != game.call.near.tone {
-    expect (aim_color(game) == alarm.color) == noise_under(game, now_column + 9).jams(game.aim)
+    landing = noise_under(game, now_column + marker(game) + 1)
+    expect (aim_color(game) == alarm.color) == landing.jams(game.aim)
   }
 }
 
@@ -354,5 +361,38 @@ test "whatever the aim, the marker warns just when a move would miss even on a q
 ) {
   for game in moments(line, moves) {
     expect caption(game, 72) == if would_miss(game) { late_caption } else { usual_caption }
+  }
+}
+
+test "the marker stands out by the wait, unless the aim is the move that's outstanding" {
+  announced = meeting_tone.raised()
+  ticks = each(0..8)
+  (aim, expected) =
+    each((announced, 8), (meeting_tone, 16 - ticks), (announced.raised(), 16 - ticks))
+  var game = Game.new(0)
+  announce_at(edit game, 1s, announced)
+  wait_until(edit game, 1s + 100ms * ticks)
+  game.aim = aim
+  expect marker(game, 72) == expected and caption(game, 72) == usual_caption
+  expect picture(game)[row_of(0)].find('┊') == now_column + expected
+}
+
+test "on line 0, the aim's tag looks past the marker when that has moved out" {
+  var game = Game.new(0)
+  announce_at(edit game, 55.2s, meeting_tone.raised().raised())
+  wait_until(edit game, 55.5s)
+  game.aim = meeting_tone.raised()
+  expect not game.noise_in(9).jams(game.aim) and aim_color(game) == alarm.color
+}
+
+test "the marker and its caption turn red with the warning" {
+  (time, style) = each((6.5s, faint), (6.6s, alarm))
+  var game = Game.new(8117), frame = Frame.new((72, rows))
+  announce_at(edit game, 0s, Tone { pitch: 6, width: :medium })
+  wait_until(edit game, time)
+  draw(edit frame, game)
+  for part in ["┌", caption(game), "┊"] {
+    runs = frame.runs().join([]).filter(run => run.text.contains(part))
+    expect not runs.is_empty() and runs.all(run => run.style == style)
   }
 }
