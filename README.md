@@ -35,16 +35,20 @@ From any state of a call:
 - A request is acknowledged by the end of its round trip if it's in time, as NOTES.md defines that, and only then.
 - With no earlier request out, a dodge works in 0.8 seconds if the modems are together, your tone stays clear that long, and your countdown is at 0.8 seconds or more.
 - Behind an earlier request, one for a different tone goes out when that round trip ends, unless your countdown runs out first. It works if the earlier one is in time, your countdown covers the wait, and the tone that the earlier one asked for is clear for the next 0.8 seconds. If the earlier one has been garbled on its way out, the modems are together and no acknowledgement is crossing, it works if your own tone is clear then, and your countdown covers both the wait and those 0.8 seconds.
+- If the marker gives no warning, and no noise up to it jams your tone or the one that's being asked for, a new move has both modems on its tone by then. A move is new if it isn't to the tone that you're waiting for, or else to the one that you're on. The marker is 0.8 to 1.6 seconds ahead.
+- If it does warn, a move to any tone but your own or the meeting tone hasn't got you there by then, whatever the noise.
 - If no noise jams the tone that you're on, wherever that moves, and you announce nothing new, then within 6.4 seconds the modems are together, and more of the letter has arrived or all of it has.
 
 The proofs stop at the call. They take its noise as given, and count time in ticks. They share some numbers with the code, and those are only tested: which noise jams which width, how far a width reaches, and the lengths of a tick, a crossing and the silence. They cover the calls that return: indexes and arithmetic that the compiler can't prove safe are checked at run time.
 
 ## What's only tested
 - The noise that strikes is the line's noise for that tick, and every column of the picture shows its own tick's. A path stops at the first noise that jams it, and its dots hide none that would jam a tone that you're on, aim at or have announced.
+- The marker moves out by just the wait. It's drawn where the proof has it, with the right color and caption, and the aim's dots and tag follow it.
 - Only Space and Enter announce a move.
 - How many letters each width carries.
 - If the status line isn't red or screeching, a dodge on clear tones works.
 - On the lines that were tried, the letter arrives even if nobody steers, and steering is much faster.
+- The status shows a split just when the tones differ and no answer is about to mend that. In a jam, it counts down just when you'd be moved.
 - The tags, the legend, the countdown that's shown, the newest text in the live panel, the other screens and keys, the clock, and the text and time that are shown when a call ends or you leave.
 
 ## The code

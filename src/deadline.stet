@@ -1,10 +1,13 @@
 // What the marker tells the player about a move that they announce now.
+// dodge_to_marker, in dodge.stet, proves that it's true.
 import ./call { Call }
 import ./protocol { crossing_ticks, round_trip_ticks }
 import ./tone { Tone }
 
 // How many ticks ahead the marker stands. A move to the aim needs the line to be clear that far.
 pub fn ticks_ahead(call: Call, aim: Tone) -> Size {
+  claim round_trip_ticks <= result <= 2 * round_trip_ticks
+
   if call.near.wanted == aim { round_trip_ticks } else { wait(call) + round_trip_ticks }
 }
 

@@ -2,6 +2,7 @@
 // these functions. Each plays on from any call, with any noise, so that its claims can say how that
 // ends. `ahead` is the noise on each of the coming ticks.
 import ./call { Call, acknowledged, is_fresh, requested }
+import ./deadline { is_too_late, ticks_ahead }
 import ./noise { Spectrum }
 import ./protocol { Silence, crossing_ticks, round_trip_ticks, silence_ticks }
 import ./tone { Tone, meeting_tone }
@@ -171,4 +172,93 @@ fn pass_tick(edit call: Call, noise: Spectrum) -> Bool {
   was_searching = call.near.is_searching()
   call.tick(noise)
   call.near.is_searching() and not was_searching
+}
+
+// Announces a new move, and plays as far as the marker stood for it.
+pub fn dodge_to_marker(edit call: Call, target: Tone, ahead: [Spectrum]) {
+  require target != (call.near.wanted else call.near.tone)
+  require ahead.size >= ticks_ahead(call, target)
+  spec start = old call
+  spec marker = ticks_ahead(start, target)
+  spec is_promised = not is_too_late(start)
+    and is_clear(start.near.tone, ahead, marker)
+    and if start.near.wanted is not none and start.near.asked is some(first) {
+      is_clear(first, ahead, marker)
+    }
+
+  spec is_warned = is_too_late(start) and target != start.near.tone and target != meeting_tone
+  claim call.ticks == start.ticks + marker
+
+  // With no warning, and no noise up to the marker on the player's tone or the one that's being
+  // asked for, both modems are there by then.
+  claim if is_promised { call.near.tone == target and call.far.tone == target }
+
+  // A warning is never a false alarm, whatever the noise.
+  claim if is_warned { call.near.tone != target }
+
+  ticks = ticks_ahead(call, target)
+  call.ask_for(target)
+  for tick in 0..ticks {
+    invariant call.ticks == start.ticks + tick
+    invariant if is_promised { will_arrive(call, target, ticks - tick) }
+    invariant if is_promised and call.near.wanted is not none {
+      if ticks - tick > round_trip_ticks {
+        call.near.tone == start.near.tone and call.near.asked == start.near.asked
+      } else {
+        call.near.tone == start.near.tone
+          or (start.near.wanted is not none and start.near.asked == call.near.tone)
+      }
+    }
+
+    invariant if is_warned { will_miss(call, target, ticks - tick) }
+
+    approach_marker(edit call, ahead[tick], target, ticks - tick)
+  }
+}
+
+// Only noise can keep both modems from being on `target` after `left` more ticks.
+spec fn will_arrive(call: Call, target: Tone, left: Int) -> Bool {
+  near = call.near
+  if near.wanted is none {
+    near.tone == target
+      and call.far.tone == target
+      and near.asked is none
+      and near.silence + crossing_ticks + left < silence_ticks
+  } else if left > round_trip_ticks {
+    near.wanted == target
+      and left == near.ticks_until_turn + round_trip_ticks
+      and not is_too_late(call)
+  } else {
+    near.wanted == target
+      and near.asked == target
+      and left == near.ticks_until_turn
+      and is_on_course(call)
+  }
+}
+
+// Nothing can get the player to `target` in the next `left` ticks.
+spec fn will_miss(call: Call, target: Tone, left: Int) -> Bool {
+  near = call.near
+  near.tone != target
+    and target != meeting_tone
+    and if near.wanted is not none and left > 0 {
+      if left > round_trip_ticks {
+        left == near.ticks_until_turn + round_trip_ticks and is_too_late(call)
+      } else {
+        left == near.ticks_until_turn and not is_on_course(call)
+      }
+    }
+}
+
+// One tick of `dodge_to_marker`.
+fn approach_marker(edit call: Call, noise: Spectrum, target: Tone, left: Int) {
+  require left > 0
+  claim call.ticks == old call.ticks + 1
+  claim if will_miss(old call, target, left) { will_miss(call, target, left - 1) }
+  claim if will_arrive(old call, target, left)
+      and (old call.near.wanted is none or not noise.jams(old call.near.tone)) {
+    will_arrive(call, target, left - 1)
+  }
+
+  call.tick(noise)
 }

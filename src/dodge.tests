@@ -127,7 +127,7 @@ test "on line 8117, a dodge with 0.6 seconds on the countdown is late, though th
   expect game.call.tones() == (meeting_tone, second)
 }
 
-test "on line 0, a second dodge is late because it waits, though no noise has reached the marker" {
+test "on line 0, a second dodge is late because it waits, though the next 0.8 seconds are clear" {
   first = meeting_tone.raised()
   second = first.raised()
   var game = Game.new(0)
@@ -163,4 +163,15 @@ test "on line 0, a garbled request is tried again after the countdown on the mee
   expect game.call.outbound?.is_garbled == true
   wait_until(edit game, 15.3s)
   expect game.call.tones() == (above, above)
+}
+
+test "behind a garbled request, the warning begins just when the countdown gets too short" {
+  (ticks_left, is_late) = each((16, false), (15, true))
+  var call = settled_on(high)
+  call.wait(25 - ticks_left, storm)
+  call.ask_for(meeting_tone)
+  call.tick(storm)
+  expect is_too_late(call) == is_late and ticks_ahead(call, low) == 15
+  dodge_to_marker(edit call, low, calm + calm)
+  expect (call.tones() == (low, low)) == not is_late
 }
