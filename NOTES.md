@@ -39,6 +39,7 @@ While an earlier request is out, mine waits for the rest of that round trip, up 
 - The status says SPLIT or SCREECH whenever the two tones differ, unless Mabel's answer is crossing, unspoiled so far, and you'll still be on its tone when it's due.
 - On the meeting tone, the JAMMED sentence has no countdown.
 - The call is over as soon as Mabel has the last letter, without waiting for her reply.
+- Mabel's answer goes by the delivery's time, and changes at 40, 60, 90 and 120 seconds.
 - The clock counts the game's ticks, so it stands still during a pause. A window that's too small pauses the call. After Ctrl-Z, the call goes on as soon as the program does.
 - In a window that's too small, the ending gives the time and the count of letters, and says how to read the text.
 - A path's dots may cover noise, but never noise that would jam the tone that you're on, aim at or have announced.

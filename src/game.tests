@@ -67,3 +67,16 @@ test "a redial keeps the best time, and a hang-up doesn't count as one" {
 
   expect times[1] < times[0] and times[2] == times[0]
 }
+
+// A game whose one piece of text arrives at just this time, after a jam and a move.
+pub fn delivered_in(time: Duration) -> Game {
+  var call = Call.new("Dear Mabel".char_list())
+  while call.time() < time - 1.2s {
+    call.tick(Spectrum { pitches: [:crackle; tone.pitch_count] })
+  }
+
+  call.ask_for(meeting_tone.widened())
+  while not call.is_delivered() { call.tick(noise.quiet) }
+  expect call.time() == time
+  Game { line: 0, call, phase: :delivered }
+}

@@ -1,3 +1,4 @@
+import ./game { delivered_in }
 import ./tone { Tone, Width }
 
 test stopwatch {
@@ -34,4 +35,19 @@ test "only a faster delivery beats the best time" {
   var abandoned = slow.redialed()
   abandoned.hang_up()
   expect comparison(abandoned) == "Your best on this line is {best}."
+}
+
+test "Mabel's answer changes at 40, 60, 90 and 120 seconds" {
+  answers = [
+    "Oh, Walter. All my lights came on at once.",
+    "You still have the finest handshake in the county. Yes. ACK. Yes.",
+    "I heard every word. Call again tomorrow.",
+    "It was worth the wait, dear. It always is.",
+    "Lovely, Walter. But you may speak a little wider next time.",
+  ]
+
+  for index, boundary in [40s, 60s, 90s, 120s] {
+    expect answer(delivered_in(boundary - 100ms)) == answers[index]
+    expect answer(delivered_in(boundary)) == answers[index + 1]
+  }
 }

@@ -1,4 +1,5 @@
 // A Session runs the view with no terminal.
+import ./game { delivered_in }
 import ./tone { Tone }
 
 const up = "\x1b[A"
@@ -164,6 +165,12 @@ test "a delivered letter is shown whole, with its time" {
   while player.game.phase is :live { player.game.tick() }
   expect panel_words(player.screen()) == Text.from_chars(player.game.call.near.letter)
   expect player.screen().contains("Delivered in {report.stopwatch(player.game.call.time())}")
+}
+
+test "the ending shows Mabel's answer" {
+  var player = Player.new((min_columns, min_rows))
+  player.game = delivered_in(39.9s)
+  expect player.screen().contains("Mabel: \"Oh, Walter. All my lights came on at once.\"")
 }
 
 test "the instructions fit, and the clock doesn't start until Space is pressed" {
