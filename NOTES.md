@@ -43,6 +43,7 @@ While an earlier request is out, mine waits for the rest of that round trip, up 
 - The clock counts the game's ticks, so it stands still during a pause. A window that's too small pauses the call. After Ctrl-Z, the call goes on as soon as the program does.
 - In a window that's too small, the ending gives the time and the count of letters, and says how to read the text.
 - A path's dots may cover noise, but never noise that would jam the tone that you're on, aim at or have announced.
+- Without `--line`, the line is drawn from all 10,000.
 - Every line is quiet for its first 3.5 seconds.
 - The best time on a line lasts only while you keep redialing it. Nothing is saved.
 - Leaving by q, Ctrl-C or SIGTERM prints the latest call's text and time. Ctrl-C exits with 130.

@@ -49,7 +49,7 @@ The proofs stop at the call. They take its noise as given, and count time in tic
 - If the status line isn't red or screeching, a dodge on clear tones works.
 - On the lines that were tried, the letter arrives even if nobody steers, and steering is much faster.
 - The status shows a split just when the tones differ and no answer is about to mend that. In a jam, it counts down just when you'd be moved.
-- The tags, the legend, the countdown that's shown, the newest text in the live panel, the other screens and keys, the clock, Mabel's answer, and the text and time that are shown when a call ends or you leave.
+- The tags, the legend, the countdown that's shown, the newest text in the live panel, the other screens and keys, the clock, Mabel's answer, the random choice of a line, and the text and time that are shown when a call ends or you leave.
 
 ## The code
 In src/, tone, noise and bands describe the line. protocol, near and far are the modems, and call joins them and has most of the claims. deadline places the marker, and decides when it warns. dodge and recovery hold the proofs about dodging and meeting again, and the game doesn't run them. game adds the player. view, scope, link and report draw it.

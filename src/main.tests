@@ -1,7 +1,9 @@
 // These tests run the real main on a fake terminal. Time is simulated, so waiting takes no time.
+import clock { FakeRandom }
 import sockets { FakeSignals }
 import system { FakeEnv, FakeLog, FakeStdin, FakeStdout }
 import unix { FakeTerminal }
+import extra/tui
 import ./letters
 
 with Env = FakeEnv.new(),
@@ -74,4 +76,31 @@ test "a whole call ends with the whole letter" {
   Stdin.after(4m, "q")
   expect main() == 0
   expect Stdout.out.contains("{Text.from_chars(letters.letter_for(2))}\nDelivered in ")
+}
+
+// Starts the program, quits, and returns the line that its title screen offered.
+fn offered_line() -> Int {
+  Stdout.out = []
+  Stdin.after(1s, "q")
+  expect main() == 0
+
+  // Play the output on a terminal emulator, up to where it leaves the full screen.
+  var pane = tui.Pane.new(80, 24, 0)
+  _ = pane.push(Stdout.out.cut_bytes("\x1b[?1049l").0)
+  screen = pane.frame(0).text()
+  (_, some(rest)) = screen.cut_text("dial line ") else panic("no line is offered in {screen}")
+  rest.cut(' ').0.to_int() else panic("the line has no number")
+}
+
+test "with no option, the line is drawn from all 10,000" {
+  run_as_written()
+  drawn = each(0, 4321, 9999)
+  Random.below.answer_next(drawn)
+  expect offered_line() == drawn and Random.below.calls[0].args.n == 10_000
+}
+
+test "several starts offer different lines, and not only low ones" with Random = FakeRandom.new() {
+  run_as_written()
+  lines = List.filled_by(8, _ => offered_line())
+  expect Set.of(lines).size == lines.size and lines.any(line => line >= 5000)
 }
