@@ -1,8 +1,7 @@
 # Notes
 
 ## Open questions about the spec
-- The spec gives only the far modem a way back to the meeting pitch. The near one goes back too, after the same silence, or the two could never meet.
-- The spec doesn't say which pitch an acknowledgement uses. It goes out on the old one, so a late dodge can lose it after the far modem has moved.
+None.
 
 ## Rules that must always hold
 1. What has arrived is always an exact beginning of my letter. Nothing is doubled, skipped or taken back.
@@ -28,7 +27,10 @@ While an earlier request is out, mine waits for the rest of that round trip, up 
 
 ## Other rules
 - Width is part of a tone. Changing it needs a request too, and a modem hears only a signal of its own pitch and width. The meeting tone is narrow.
+- Your modem goes back to the meeting tone too, after the same silence as Mabel's.
+- Her answer goes out on the old tone, so a late dodge can lose it after she has moved.
 - A late dodge is still sent, and may split the ends.
+- Announcing the tone that you're on, with nothing to take back, isn't a move, and sends nothing.
 - `┊` is 0.8 seconds ahead. While a move is outstanding and you aim at a tone other than the last that you announced, it's further out by the time that a new request would wait, so 1.6 seconds ahead at most. The aim's dots and its red tag go by the marker's place.
 - The marker warns just when a move to a fresh tone, announced now, would miss its first round trip even on a quiet line, because your countdown is too short or you're split. That doesn't depend on your aim.
 - Both of the marker's captions show whole at 72 columns, wherever it stands.
@@ -39,7 +41,7 @@ While an earlier request is out, mine waits for the rest of that round trip, up 
 - The status says SPLIT or SCREECH whenever the two tones differ, unless Mabel's answer is crossing, unspoiled so far, and you'll still be on its tone when it's due.
 - On the meeting tone, the JAMMED sentence has no countdown.
 - The call is over as soon as Mabel has the last letter, without waiting for her reply.
-- Mabel's answer goes by the delivery's time, and changes at 40, 60, 90 and 120 seconds.
+- What Mabel says at the end goes by the delivery's time, and changes at 40, 60, 90 and 120 seconds.
 - The clock counts the game's ticks, so it stands still during a pause. A window that's too small pauses the call. After Ctrl-Z, the call goes on as soon as the program does.
 - In a window that's too small, the ending gives the time and the count of letters, and says how to read the text.
 - A path's dots may cover noise, but never noise that would jam the tone that you're on, aim at or have announced.
