@@ -3,6 +3,7 @@
 // ends. `ahead` is the noise on each of the coming ticks.
 import ./call { Call, acknowledged, is_fresh, requested }
 import ./deadline { is_too_late, ticks_ahead }
+import ./near { Near }
 import ./noise { Spectrum }
 import ./protocol { Silence, crossing_ticks, round_trip_ticks, silence_ticks }
 import ./tone { Tone, meeting_tone }
@@ -174,9 +175,15 @@ fn pass_tick(edit call: Call, noise: Spectrum) -> Bool {
   call.near.is_searching() and not was_searching
 }
 
+// Staying put counts as a move, if it takes back a request for another tone.
+fn is_new_move(near: Near, target: Tone) -> Bool {
+  if near.wanted is some(wanted) { return target != wanted }
+  target != near.tone or target != (near.asked else target)
+}
+
 // Announces a new move, and plays as far as the marker stood for it.
 pub fn dodge_to_marker(edit call: Call, target: Tone, ahead: [Spectrum]) {
-  require target != (call.near.wanted else call.near.tone)
+  require is_new_move(call.near, target)
   require ahead.size >= ticks_ahead(call, target)
   spec start = old call
   spec marker = ticks_ahead(start, target)

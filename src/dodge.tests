@@ -175,3 +175,14 @@ test "behind a garbled request, the warning begins just when the countdown gets 
   dodge_to_marker(edit call, low, calm + calm)
   expect (call.tones() == (low, low)) == not is_late
 }
+
+test "taking back a dropped move has both modems on the meeting tone by the marker" {
+  var call = settled_on(high)
+  call.wait(4, quiet)
+  call.wait(20, storm)
+  call.ask_for(low)
+  call.wait(2, quiet)
+  expect call.tones() == (meeting_tone, high) and not is_too_late(call)
+  dodge_to_marker(edit call, meeting_tone, calm)
+  expect call.tones() == (meeting_tone, meeting_tone)
+}
