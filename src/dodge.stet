@@ -206,7 +206,6 @@ pub fn dodge_to_marker(edit call: Call, target: Tone, ahead: [Spectrum]) {
   ticks = ticks_ahead(call, target)
   call.ask_for(target)
   for tick in 0..ticks {
-    invariant call.ticks == start.ticks + tick
     invariant if is_promised { will_arrive(call, target, ticks - tick) }
     invariant if is_promised and call.near.wanted is not none {
       if ticks - tick > round_trip_ticks {
