@@ -34,9 +34,9 @@ For any noise and any moves:
 From any state of a call:
 - A request is acknowledged by the end of its round trip if it's in time, as NOTES.md defines that, and only then.
 - With no earlier request out, a dodge works in 0.8 seconds if the modems are together, your tone stays clear that long, and your countdown is at 0.8 seconds or more.
-- Behind an earlier request, one for a different tone goes out when that round trip ends, unless your countdown runs out first. It works if the earlier one is in time, your countdown covers the wait, and the tone that the earlier one asked for is clear for the next 0.8 seconds. If the earlier one has been garbled on its way out, the modems are together and no acknowledgement is crossing, it works if your own tone is clear then, and your countdown covers both the wait and those 0.8 seconds.
+- Behind an earlier request, one for a different tone goes out when that round trip ends, unless your countdown takes you off another tone first. It works if the earlier one is in time, your countdown covers the wait, and the tone that the earlier one asked for is clear for the next 0.8 seconds. If the earlier one has been garbled on its way out, the modems are together and no acknowledgement is crossing, it works if your own tone is clear then, and your countdown covers both the wait and those 0.8 seconds.
 - If the marker gives no warning, and no noise up to it jams your tone or the one that's being asked for, a new move has both modems on its tone by then. That covers take-backs, but not repeating the move that's outstanding, or announcing your own tone with nothing to take back. The marker is 0.8 to 1.6 seconds ahead.
-- If it does warn, a move to any tone but your own or the meeting tone hasn't got you there by then, whatever the noise.
+- If it does warn, a new move to any tone but your own or the meeting tone hasn't got you there by then, whatever the noise.
 - If no noise jams the tone that you're on, wherever that moves, and you announce nothing new, then within 6.4 seconds the modems are together, and more of the letter has arrived or all of it has.
 
 The proofs stop at the call. They take its noise as given, and count time in ticks. They share some numbers with the code, and those are only tested: which noise jams which width, how far a width reaches, and the lengths of a tick, a crossing and the silence. They cover the calls that return: indexes and arithmetic that the compiler can't prove safe are checked at run time.
