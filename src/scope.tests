@@ -138,6 +138,16 @@ test "the aim's path doesn't hide the hum that's about to jam a wider tone" {
   expect row_text(game, 7).contains("• • • ▒▒▒▒▒▒▒▒▒▒▒▒▒▒▒▒▒▒▒▒")
 }
 
+test "on line 9617, the path doesn't hide the hum that garbles a piece on the tone just left" {
+  left = Tone { pitch: 7, width: :medium }
+  var game = Game.new(9617)
+  announce_at(edit game, 1s, left)
+  game.aim = left.raised()
+  wait_until(edit game, 5.9s)
+  expect game.call.near.tone == meeting_tone and game.call.outbound?.tone == left
+  expect picture(game)[row_of(6)][now_column + 1] == '▒'
+}
+
 // The cells that a tone's path should have dots in, if it starts this many ticks from now.
 fn path(game: Game, tone: Tone, from: Int, columns: Int) -> List<(Int, Int)> {
   var dots = List<(Int, Int)>()
