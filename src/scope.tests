@@ -109,10 +109,13 @@ test "each column shows the noise of its own tick, except under a path's dots" (
   }
 }
 
-// Whether this cell's noise would jam the tone that the player is on, aims at or has announced.
+// Whether this cell's noise would jam the tone that the player is on, aims at or has announced,
+// or a signal that's crossing.
 fn is_a_threat(game: Game, column: Int, pitch: Pitch) -> Bool {
   near = game.call.near
-  [near.tone, game.aim, near.asked else near.tone, near.wanted else near.tone].any(tone => {
+  own = [near.tone, game.aim, near.asked else near.tone, near.wanted else near.tone]
+  crossing = [game.call.outbound?.tone else near.tone, game.call.inbound?.tone else near.tone]
+  (own[..] + crossing[..]).any(tone => {
     tone.covers(pitch) and noise.spoils(noise_under(game, column).pitches[pitch], tone.width)
   })
 }
@@ -404,5 +407,23 @@ test "the marker and its caption turn red with the warning" {
   for part in ["┌", caption(game), "┊"] {
     runs = frame.runs().join([]).filter(run => run.text.contains(part))
     expect not runs.is_empty() and runs.all(run => run.style == style)
+  }
+}
+
+test "no dot hides noise that would jam a signal on a tone that the player has left" (
+  line: LineNumber,
+  moves: Moves,
+) {
+  for game in moments(line, moves) {
+    tones: List<Tone?> = [game.call.outbound?.tone, game.call.inbound?.tone]
+    if tones.all(tone => tone is none or tone == game.call.near.tone) { continue }
+    cells = picture(game)
+    for column in now_column..80 {
+      for pitch, noise in noise_under(game, column).pitches {
+        if is_a_threat(game, column, pitch) {
+          expect looks_like(cells[row_of(pitch)][column]) == noise
+        }
+      }
+    }
   }
 }
