@@ -44,7 +44,7 @@ While an earlier request is out, mine waits for the rest of that round trip, up 
 - What Mabel says at the end goes by the delivery's time, and changes at 40, 60, 90 and 120 seconds.
 - The clock counts the game's ticks, so it stands still during a pause. A window that's too small pauses the call. After Ctrl-Z, the call goes on as soon as the program does.
 - In a window that's too small, the ending gives the time and the count of letters, and says how to read the text.
-- A path's dots may cover noise, but never noise that would jam the tone that you're on, aim at or have announced.
+- A path's dots may cover noise, but never noise that would jam the tone that you're on, aim at or have announced, or a signal that's crossing.
 - Without `--line`, the line is drawn from all 10,000.
 - Every line is quiet for its first 3.5 seconds.
 - The best time on a line lasts only while you keep redialing it. Nothing is saved.

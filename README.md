@@ -42,7 +42,7 @@ From any state of a call:
 The proofs stop at the call. They take its noise as given, and count time in ticks. They share some numbers with the code, and those are only tested: which noise jams which width, how far a width reaches, and the lengths of a tick, a crossing and the silence. They cover the calls that return: indexes and arithmetic that the compiler can't prove safe are checked at run time.
 
 ## What's only tested
-- The noise that strikes is the line's noise for that tick, and every column of the picture shows its own tick's. A path stops at the first noise that jams it, and its dots hide none that would jam a tone that you're on, aim at or have announced.
+- The noise that strikes is the line's noise for that tick, and every column of the picture shows its own tick's. A path stops at the first noise that jams it, and its dots hide none that would jam a tone that you're on, aim at or have announced, or a signal that's crossing.
 - The marker moves out by just the wait. It's drawn where the proof has it, with the right color and caption, and the aim's dots and tag follow it.
 - Only Space and Enter announce a move.
 - How many letters each width carries.

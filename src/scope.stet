@@ -95,10 +95,19 @@ fn draw_path(
 }
 
 // Noise that's harmless to one path may jam another tone that the player is on, aims at or has
-// announced. They can only dodge it if they can see just where it begins.
+// announced. They can only dodge it if they can see just where it begins. After a fall-back, a
+// signal may also still be crossing on the tone that they've left.
 fn threatens_player(noise: Noise, pitch: Pitch, game: Game) -> Bool {
-  near = game.call.near
-  tones: [Tone?; 4] = [near.tone, game.aim, near.asked, near.wanted]
+  call = game.call
+  near = call.near
+  tones: [Tone?; 6] = [
+    near.tone,
+    game.aim,
+    near.asked,
+    near.wanted,
+    call.outbound?.tone,
+    call.inbound?.tone,
+  ]
   tones.any(watched => watched is some(tone) and tone.covers(pitch) and spoils(noise, tone.width))
 }
 
