@@ -13,6 +13,9 @@ None.
 7. However the call ends, I'm shown the text that really arrived and the time that it took.
 8. My latest announcement is only ever dropped when the countdown takes me off another tone and back to the meeting tone.
 9. If the marker `┊` gives no warning, and no noise up to it jams my tone or one that I've asked for, a new move that I announce has both modems on that tone by then.
+10. Across hang-ups and quits, what Mabel has is an exact beginning of tonight's letter, with nothing doubled, skipped or taken back.
+11. My credit is always 7 minutes, less 5 seconds for each dial and the time of the week's calls. It's never below zero.
+12. Quitting between calls and coming back changes nothing in my week.
 
 ### What "in time" means
 A request has a round trip of 0.8 seconds from when it goes out, which is as soon as I announce it unless an earlier one is still out. It's in time just when all of these hold:
@@ -41,11 +44,37 @@ While an earlier request is out, mine waits for the rest of that round trip, up 
 - The status says SPLIT or SCREECH whenever the two tones differ, unless Mabel's answer is crossing, unspoiled so far, and you'll still be on its tone when it's due.
 - On the meeting tone, the JAMMED sentence has no countdown.
 - The call is over as soon as Mabel has the last letter, without waiting for her reply.
-- What Mabel says at the end goes by the delivery's time, and changes at 40, 60, 90 and 120 seconds.
+- What Mabel says at the end goes by the delivery's time, which in a week is the night's time, and changes at 40, 60, 90 and 120 seconds.
 - The clock counts the game's ticks, so it stands still during a pause. A window that's too small pauses the call. After Ctrl-Z, the call goes on as soon as the program does.
-- In a window that's too small, the ending gives the time and the count of letters, and says how to read the text.
+- In a window that's too small, the ending gives the time, the count of letters and any credit, and says how to read the text.
 - A path's dots may cover noise, but never noise that would jam the tone that you're on, aim at or have announced, or a signal that's crossing.
 - Without `--line`, the line is drawn from all 10,000.
 - Every line is quiet for its first 3.5 seconds.
-- The best time on a line lasts only while you keep redialing it. Nothing is saved.
+- The best time on a line lasts only while you keep redialing it. A single call saves nothing.
 - Leaving by q, Ctrl-C or SIGTERM prints the latest call's text and time. Ctrl-C exits with 130.
+
+### The week
+- `w` on the title screen opens the saved week, whatever `--line` says. With no save, it starts one on the title screen's line.
+- Monday to Friday have a letter each, whatever the line. Tuesday's and Thursday's are never sent in a single call.
+- Each dial uses the next line, from one week into the next, and 0 follows 9999.
+- A night lasts until its letter is delivered. A call goes on from just what Mabel has, even if her last reply never arrived. Otherwise it starts like any call.
+- A night's time is the sum of its calls' clocks, without the fees.
+- A call's ending shows all that Mabel has of tonight's letter, the call's time and the credit. There, n goes to the week's screen, q quits, and r does nothing.
+- The credit is in view throughout a call. Under 30 seconds it stands out, in words as well as color.
+- At zero you're cut off, but a letter that's completed on that very tick is delivered.
+- Delivering Friday's letter wins. Otherwise, having 5 seconds or less between calls loses, even just after a delivery.
+- A finished week's screen gives the result and a last word from Mabel, across quits too, until Space sets up a new week. That doesn't dial.
+- Your best week is the win that left the most credit, which may be 0:00.0.
+
+### The aunt
+- She picks up at every multiple of 20 seconds on the call's clock on Tuesday, of 15 on Wednesday and Thursday, and of 10 on Friday, but never at zero.
+- For 4 seconds her voice replaces the line's noise. It's crackle on every pitch but a wholly clear gap, centered on 2600 Hz the first time in a call, then 1000 Hz, and so on by turns. The gap is three pitches tall on Tuesday and Wednesday, and one after that.
+- A tag to the left of "now" names her whenever her voice is in the picture.
+
+### Saving
+- The week and your best are saved at each new week, dial and call's end. Ctrl-C, SIGTERM and a closed terminal end a call as hanging up does.
+- Killing the program loses only the call in progress. Its fee stays paid, and its line stays used.
+- The save is read only when you press `w`. With two copies running, the last save stands, whole, with its own best week.
+- If the save can't be read or makes no sense, `w` says so, names it and leaves it untouched. There's no week until it's mended or removed, but single calls work.
+- A save makes no sense if it has an unknown field, a number out of range, or numbers that disagree, such as a credit that doesn't match its dials and times.
+- If saving fails, or there's no home folder, you're told until a save works, and can play on. Leaving between calls saves only if the last save failed, and says so if it fails again.
