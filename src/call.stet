@@ -153,13 +153,17 @@ spec fn is_bound_for(call: Call, tone: Tone) -> Bool {
   }
 }
 
-pub fn Call.new(take letter: List<Char>) -> Call {
-  claim result.near.letter == old letter and result.far.received.is_empty()
+// `kept` is how much of the letter the far modem has from earlier calls.
+pub fn Call.new(take letter: List<Char>, kept: Size = 0) -> Call {
+  require kept <= letter.size
+  claim result.near.letter == old letter and result.far.received == (old letter)[..kept]
   claim result.announced.is_empty()
+  claim result.near.confirmed == kept and result.ticks == 0
 
-  var near = Near.new(letter), outbound: Signal<Message>? = none
+  far = Far.new(copy letter[..kept])
+  var near = Near.new(letter, kept), outbound: Signal<Message>? = none
   transmit(edit near, edit outbound)
-  Call { near, far: Far.new(), outbound }
+  Call { near, far, outbound }
 }
 
 pub fn Call.is_delivered(self) -> Bool {

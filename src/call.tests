@@ -34,6 +34,17 @@ test "a quiet line delivers the letter, four letters to a round trip" {
   expect call.is_delivered() and call.time() == 2.8s
 }
 
+test "a call goes on from just what Mabel has kept, and otherwise starts like any call" {
+  var call = Call.new(alphabet.char_list(), kept: 5)
+  expect call.far.received == "abcde".char_list()
+  expect call.near.is_searching() and call.outbound == Call.new(alphabet.char_list()).outbound
+
+  // An acknowledgement doesn't say how much she has, so the near modem has to know already.
+  call.ask_for(high)
+  call.pass(round_trip_ticks + crossing_ticks, quiet)
+  expect call.far.received == "abcdefghijklmnopq".char_list()
+}
+
 test "a wider tone carries more" {
   (width, letters) = each((tone.Width.medium, 12), (tone.Width.wide, 20))
   var call = connected()

@@ -10,8 +10,8 @@ pub type Far {
 }
   claim if @silence == silence_ticks { @tone == meeting_tone }
 
-pub fn Far.new() -> Far {
-  Far { tone: meeting_tone, silence: silence_ticks, received: [] }
+pub fn Far.new(take received: List<Char> = []) -> Far {
+  Far { tone: meeting_tone, silence: silence_ticks, received }
 }
 
 // The tone that it will be listening on this many ticks from now, if it hears nothing before then.

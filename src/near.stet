@@ -18,7 +18,7 @@ pub type Near {
 } where confirmed <= letter.size
   claim if @silence == silence_ticks { @tone == meeting_tone }
 
-pub fn Near.new(take letter: List<Char>) -> Near { Near { letter } }
+pub fn Near.new(take letter: List<Char>, confirmed: Size = 0) -> Near { Near { letter, confirmed } }
 
 // It screeches on the meeting tone until it's answered. That's also how a call begins.
 pub fn Near.is_searching(self) -> Bool { @silence == silence_ticks }
