@@ -1,0 +1,15 @@
+// The nights of a week. Each has its own letter, and the aunt makes the later ones harder.
+import ./aunt { Aunt }
+import ./letters { friday_letter, monday_letter, thursday_letter, tuesday_letter, wednesday_letter }
+
+pub const night_count = 5
+
+pub table Night | title: Str  | text: Str        | aunt: Aunt? {
+  monday        | "Monday"    | monday_letter    | none
+  tuesday       | "Tuesday"   | tuesday_letter   | Aunt { period: 200, gap_reach: 1 }
+  wednesday     | "Wednesday" | wednesday_letter | Aunt { period: 150, gap_reach: 1 }
+  thursday      | "Thursday"  | thursday_letter  | Aunt { period: 150, gap_reach: 0 }
+  friday        | "Friday"    | friday_letter    | Aunt { period: 100, gap_reach: 0 }
+}
+
+pub fn Night.letter(self) -> List<Char> { @text.char_list() }
