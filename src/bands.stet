@@ -7,6 +7,8 @@ import ./tone { pitch_count }
 pub const line_count = 10_000
 pub type LineNumber = Int where 0 <= it < line_count
 
+pub fn line_after(line: LineNumber) -> LineNumber { (line + 1) % line_count }
+
 // Every call begins with this much quiet, for the modems to meet and the player to look ahead.
 pub const opening_ticks = 35
 

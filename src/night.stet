@@ -13,3 +13,13 @@ pub table Night | title: Str  | text: Str        | aunt: Aunt? {
 }
 
 pub fn Night.letter(self) -> List<Char> { @text.char_list() }
+
+const letter_sizes: List<Size> = Night.all.map(night => night.letter().size)
+
+pub fn Night.letter_size(self) -> Size {
+  claim result == @letter().size and result > 0
+
+  letter_sizes[Int(self)]
+}
+
+pub fn Night.next(self) -> Night? { Night.all.get(Int(self) + 1) }

@@ -1,7 +1,7 @@
 // What the screen shows, and what each key does.
 import extra/term_ui as ui
 import extra/tui { Key, Run }
-import ./bands { line_count }
+import ./bands { line_after }
 import ./game { Game }
 import ./link
 import ./noise { Noise }
@@ -107,7 +107,7 @@ fn ending_screen(edit game: Game) {
   })
 
   if ui.is_pressed(:char('r')) { game = game.redialed() }
-  if ui.is_pressed(:char('n')) { game = Game.new((game.line + 1) % line_count) }
+  if ui.is_pressed(:char('n')) { game = Game.new(line_after(game.line)) }
   if ui.is_pressed(:char('q')) { ui.quit() }
 }
 
