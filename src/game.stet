@@ -2,10 +2,12 @@
 import ./bands { LineNumber, noise_at }
 import ./call { Call }
 import ./letters { letter_for }
+import ./night { Night }
 import ./noise { Spectrum }
 import ./tone { Tone, meeting_tone }
+import ./week { Week }
 
-pub type Phase = undialed | live | paused | delivered | hung_up
+pub type Phase = undialed | live | paused | delivered | hung_up | cut_off
 
 pub type Game {
   pub readonly line: LineNumber,
@@ -15,9 +17,27 @@ pub type Game {
   pub readonly phase: Phase = :live,
   // The quickest delivery on this line before this call, since it was first dialed.
   pub readonly time_to_beat: Duration? = none,
+  // The week as it stood once this call had been paid for, or none for a single call.
+  pub readonly dialed: Week? = none,
 }
   // The letter is said to be delivered just when all of it has arrived.
   claim (@phase is :delivered) == (@call.far.received == @call.near.letter)
+
+  // A week's call has been paid for, sends tonight's letter, and takes back nothing that Mabel had.
+  claim if @dialed is some(week) {
+    week.dials > Int(week.tonight)
+      and @call.near.letter == week.tonight.letter()
+      and @call.far.received.size >= week.received
+      and (@call.ticks > 0 or @call.far.received.size == week.received)
+  }
+
+  // It never outlasts the credit, and is cut off just when that runs out before the letter is done.
+  claim if @dialed is some(week) {
+    @call.ticks <= week.credit_ticks
+      and (@phase is :cut_off) == (@call.ticks == week.credit_ticks and @phase is not :delivered)
+  } else {
+    @phase is not :cut_off
+  }
 
 pub fn Game.new(line: LineNumber) -> Game {
   claim result.call.announced.is_empty()
@@ -32,9 +52,47 @@ pub fn Game.undialed(line: LineNumber) -> Game {
   game
 }
 
+// Pays for the week's next call, and starts it.
+pub fn Game.dial(week: Week) -> Game {
+  require week.standing() is :open
+  claim result.line == week.next_line and result.phase is :live and result.call.ticks == 0
+  claim result.dialed == week.after_dial() and result.week() == result.dialed
+  claim result.call.announced.is_empty()
+
+  // Mabel has just what the week's earlier calls left her with.
+  claim result.call.far.received == week.tonight.letter()[..week.received]
+
+  call = Call.new(week.tonight.letter(), kept: week.received)
+  Game { line: week.next_line, call, dialed: week.after_dial() }
+}
+
+// The week as it stands if the call ends now. It's worked out afresh, so no call is counted twice.
+pub fn Game.week(self) -> Week? {
+  claim (result is none) == (@dialed is none)
+  claim if @dialed is some(before) and result is some(after) {
+    after.credit_ticks == before.credit_ticks - @call.ticks
+      and after.time_on(before.tonight) == before.time_on(before.tonight) + @call.time()
+      and @call.far.received == before.tonight.letter()[..after.received_on(before.tonight)]
+  }
+
+  @dialed.map(week => week.after_call(@call.ticks, @call.far.received.size))
+}
+
+// The night that the call belongs to, even once its delivery has moved the week on.
+pub fn Game.night(self) -> Night? { @dialed?.tonight }
+
+// The aunt's voice this many ticks from now, or none if she won't be on the line.
+pub fn Game.aunt_in(self, ticks: Int) -> Spectrum? {
+  night = try @night()
+  aunt = try night.aunt
+  aunt.voice_at(@call.ticks + ticks)
+}
+
 // The noise that will be on the line this many ticks from now. Both the screen and the call get
 // their noise from here.
-pub fn Game.noise_in(self, ticks: Int) -> Spectrum { noise_at(@line, @call.ticks + ticks) }
+pub fn Game.noise_in(self, ticks: Int) -> Spectrum {
+  @aunt_in(ticks) else noise_at(@line, @call.ticks + ticks)
+}
 
 pub fn Game.announce(edit self) {
   // What's announced is the player's aim, and only during a live call.
@@ -50,9 +108,17 @@ pub fn Game.tick(edit self) {
   // The game never announces a move by itself.
   claim @call.announced == old @call.announced
 
+  // A live call's clock moves on by one tick, and the call stays part of the same week.
+  claim if old @phase is :live { @call.ticks == old @call.ticks + 1 }
+  claim @dialed == old @dialed
+
   if @phase is not :live { return }
   @call.tick(@noise_in(1))
-  if @call.is_delivered() { @phase = :delivered }
+  if @call.is_delivered() {
+    @phase = :delivered
+  } else if @dialed?.credit_ticks == @call.ticks {
+    @phase = :cut_off
+  }
 }
 
 pub fn Game.pause(edit self) {

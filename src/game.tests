@@ -1,3 +1,7 @@
+import ./link
+import ./playing { announce_at, wait_until }
+import ./week { week_at, week_with }
+
 fn Game.pass(edit self, ticks: Int) {
   for _ in 0..ticks { @tick() }
 }
@@ -79,4 +83,123 @@ pub fn delivered_in(time: Duration) -> Game {
   while not call.is_delivered() { call.tick(noise.quiet) }
   expect call.time() == time
   Game { line: 0, call, phase: :delivered }
+}
+
+fn Game.week_now(self) -> Week { @week() else panic("it's a single call") }
+
+test "Mabel keeps a piece whose reply is still crossing, and the next call goes on from there" {
+  var game = Game.dial(Week.new(9999))
+  expect game.line == 9999 and game.week_now().credit() == 6m + 55s
+  wait_until(edit game, 3s)
+  game.hang_up()
+  expect game.received_text() == "Dearest Mabe" and game.call.near.confirmed == 8
+  expect game.week_now().credit() == 6m + 52s
+
+  game = Game.dial(game.week_now())
+  expect game.line == 0 and game.week_now().credit() == 6m + 47s
+  announce_at(edit game, 0s, Tone { pitch: 6, width: :wide })
+  wait_until(edit game, 1.1s)
+  expect game.received_text() == "Dearest Mabe"
+  wait_until(edit game, 1.2s)
+  expect game.received_text() == "Dearest Mabel, it is past midnig"
+
+  game.pause()
+  game.pass(50)
+  game.hang_up()
+  week = game.week_now()
+  expect week.time_on(:monday) == 4.2s and week.credit() == 6m + 45.8s and week.next_line == 1
+}
+
+fn clear_hertz(noise: Spectrum) -> List<Int> {
+  pitches = List.filled_by(tone.pitch_count, pitch => pitch)
+  pitches.filter(pitch => noise.pitches[pitch] is :clear).map(pitch => tone.hertz(pitch))
+}
+
+test "on Wednesday, the aunt's voice replaces the line's noise at 15 and 30 seconds" (
+  line: LineNumber,
+) {
+  game = Game.dial(week_at(:wednesday, line))
+  for tick in 0..450 {
+    match tick {
+      150..=189 => expect clear_hertz(game.noise_in(tick)) == [2400, 2600, 2800]
+      300..=339 => expect clear_hertz(game.noise_in(tick)) == [800, 1000, 1200]
+      else => expect game.noise_in(tick) == noise_at(line, tick)
+    }
+  }
+}
+
+test "the aunt goes by the call's clock, and not the night's" {
+  game = Game.dial(week_with(:friday, 100, 3m + 42s))
+  expect game.week_now().time_on(:friday) == 13s
+  expect game.aunt_in(99) is none and clear_hertz(game.noise_in(100)) == [2600]
+}
+
+test "on Wednesday and line 0, a medium tone carries the letter through the aunt's gap" {
+  gap = Tone { pitch: 10, width: :medium }
+  var game = Game.dial(week_at(:wednesday))
+  announce_at(edit game, 14s, gap)
+  wait_until(edit game, 14.8s)
+  expect game.call.near.tone == gap and game.call.far.tone == gap
+  expect game.received_text().starts_with("My own Mabel") and game.call.far.received.size == 60
+  wait_until(edit game, 18.9s)
+  expect game.call.far.received.size == 116
+}
+
+test "on Friday and line 0, a dodge at 9.1 reaches the aunt's gap, and one at 9.2 splits the ends" {
+  (time, status, letters) = each(
+    (9.1s, "Sending on 2600 Hz narrow, 4 letters at a time.", 60),
+    (9.2s, "SPLIT! Mabel is on 2600 Hz narrow. She goes back to 1800 Hz in 2.1s.", 44),
+  )
+  gap = Tone { pitch: 10, width: :narrow }
+  var game = Game.dial(week_at(:friday))
+  for tick in 100..140 { expect clear_hertz(game.noise_in(tick)) == [2600] }
+  announce_at(edit game, time, gap)
+  wait_until(edit game, 9.9s)
+  expect game.call.far.tone == gap and (game.call.near.tone == gap) == (time == 9.1s)
+  wait_until(edit game, 10s)
+  expect link.status(game.call, gap).text == status
+  wait_until(edit game, 13.9s)
+  expect game.call.far.received.size == letters
+}
+
+test "at zero the call is cut off for good, and the week is lost" {
+  var game = Game.dial(week_with(:monday, 0, 7s))
+  game.finish()
+  game.hang_up()
+  game.resume()
+  game.pass(10)
+  expect game.phase == :cut_off and game.call.time() == 2s and game.received_text() == "Dearest "
+  expect game.week_now().credit() == 0s and game.week_now().standing() == :lost
+}
+
+test "hanging up with 5 seconds loses, and 5.1 pays for one more tick" {
+  var game = Game.dial(week_with(:monday, 0, 12s))
+  wait_until(edit game, 1.9s)
+  var last = Game.dial(game.week_now())
+  last.finish()
+  expect last.phase == :cut_off and last.call.time() == 0.1s
+
+  wait_until(edit game, 2s)
+  expect game.phase == :live
+  game.hang_up()
+  expect game.week_now().standing() == :lost
+}
+
+test "a letter that's completed on the credit's last tick is delivered" {
+  (start, best) = each((Week.new(0), 0s), (week_with(:friday, 570, 30s).next(), 30s))
+  var game = Game.dial(week_with(:friday, 566, 6.2s, start))
+  game.finish()
+  week = game.week_now()
+  expect game.phase == :delivered and game.call.time() == 1.2s
+  expect week.standing() == :won and week.credit() == 0s and week.best() == best
+
+  game = Game.dial(week_with(:friday, 566, 6.1s, start))
+  game.finish()
+  expect game.phase == :cut_off and game.call.time() == 1.1s and game.week_now().received == 566
+  expect game.week_now().standing() == :lost and game.week_now().best() == start.best()
+}
+
+test "a single call has no card and no aunt" (line: LineNumber, ticks: u16) {
+  game = Game.new(line)
+  expect game.week() is none and game.noise_in(ticks) == noise_at(line, ticks)
 }

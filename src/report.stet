@@ -13,7 +13,8 @@ pub fn outcome(game: Game) -> Text {
     return "Delivered in {time}: all {arrived} letters, on line {game.line}."
   }
 
-  "You hung up after {time}, with {arrived} of {game.call.near.letter.size} letters delivered."
+  cause = if game.phase is :cut_off { "You were cut off" } else { "You hung up" }
+  "{cause} after {time}, with {arrived} of {game.call.near.letter.size} letters delivered."
 }
 
 // Careful steering takes about 45 seconds, and none at all takes about 150.
@@ -25,9 +26,15 @@ table answer_after(seconds: Int) -> Str {
   else     => "Lovely, Walter. But you may speak a little wider next time."
 }
 
+// The time spent on the letter, which in a week may have taken several calls.
+fn letter_time(game: Game) -> Duration {
+  earlier = if game.dialed is some(week) { week.time_on(week.tonight) } else { 0s }
+  earlier + game.call.time()
+}
+
 pub fn answer(game: Game) -> Text {
   if game.phase is :delivered {
-    answer_after(game.call.time().ms() / 1000)
+    answer_after(letter_time(game).ms() / 1000)
   } else {
     "Walter? Walter, are you there?"
   }

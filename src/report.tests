@@ -1,5 +1,6 @@
 import ./game { delivered_in }
 import ./tone { Tone, Width }
+import ./week { week_with }
 
 test stopwatch {
   0s     => "0:00.0"
@@ -50,4 +51,19 @@ test "Mabel's answer changes at 40, 60, 90 and 120 seconds" {
     expect answer(delivered_in(boundary - 100ms)) == answers[index]
     expect answer(delivered_in(boundary)) == answers[index + 1]
   }
+}
+
+test "a call that's cut off says so" {
+  game = played(Game.dial(week_with(:monday, 0, 7s)), :narrow)
+  expect outcome(game) == "You were cut off after 0:02.0, with 8 of 575 letters delivered."
+  expect answer(game) == "Walter? Walter, are you there?"
+}
+
+test "in a week, the outcome gives the call's time, and Mabel's answer goes by the night's" {
+  (earlier, expected) = each((58.7s, "You still have the finest"), (58.8s, "I heard every word."))
+
+  // Monday took 45 seconds off the card, and Tuesday's first dial took 5.
+  game = played(Game.dial(week_with(:tuesday, 565, 7m - 50s - earlier)), :narrow)
+  expect outcome(game) == "Delivered in 0:01.2: all 566 letters, on line 1."
+  expect answer(game).starts_with(expected)
 }

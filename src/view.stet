@@ -30,7 +30,7 @@ pub fn show(edit game: Game) {
     :live | :paused => ui.with_size((columns, rows) => {
       if has_room(columns, rows) { call_screen(edit game) } else { too_small(edit game) }
     })
-    :delivered | :hung_up => ending_screen(edit game)
+    :delivered | :hung_up | :cut_off => ending_screen(edit game)
   }
 }
 
