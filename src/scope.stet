@@ -26,6 +26,7 @@ pub fn draw(edit frame: Frame, game: Game) {
   draw_scale(edit frame)
   draw_marker(edit frame, now_column + marker_ticks, deadline.is_too_late(game.call))
   draw_noise(edit frame, future)
+  name_aunt(edit frame, game, future.size)
 
   draw_path(edit frame, game, future, near.tone, from: 1, glyph: "─", style: near_style)
   if game.aim != near.tone {
@@ -70,6 +71,15 @@ fn draw_noise(edit frame: Frame, future: [Spectrum]) {
       if noise is :clear { continue }
       frame.put(now_column + ticks, row_of(pitch), noise_glyph(noise), noise_style(noise))
     }
+  }
+}
+
+// Her tag is among the captions, and clear of the marker's.
+fn name_aunt(edit frame: Frame, game: Game, ticks_in_sight: Size) {
+  for ticks in 0..ticks_in_sight {
+    if game.aunt_in(ticks) is none { continue }
+    tag = if ticks == 0 { "AUNT IS ON" } else { "AUNT AHEAD" }
+    return frame.put(far_column, 0, tag, Style { ..alarm, reverse: true })
   }
 }
 

@@ -1,6 +1,8 @@
 import ./bands { LineNumber, noise_at }
+import ./night { Night }
 import ./noise { Noise, quiet }
 import ./playing { announce_at, wait_until }
+import ./week { week_at }
 
 fn picture(game: Game, columns: Size = 80) -> List<List<Char>> {
   var frame = Frame.new((columns, rows))
@@ -424,6 +426,45 @@ test "no dot hides noise that would jam a signal on a tone that the player has l
           expect looks_like(cells[row_of(pitch)][column]) == noise
         }
       }
+    }
+  }
+}
+
+test "the aunt is named from when she scrolls into the picture until she hangs up" {
+  var game = Game.dial(week_at(:tuesday))
+  for tick in 0..260 {
+    captions = Text.from_chars(picture(game, 72)[0])
+    expect captions.contains("AUNT AHEAD") == (149 <= tick < 200)
+    expect captions.contains("AUNT IS ON") == (200 <= tick < 240)
+    game.tick()
+  }
+}
+
+test "in a week, the picture has the noise that strikes, and the marker's whole caption" (
+  night: Night,
+  line: LineNumber,
+  aim: Tone,
+) {
+  var game = Game.dial(week_at(night, line))
+  announce_at(edit game, 1s, aim)
+  var call = copy game.call
+  for _ in 0..5 {
+    cells = picture(game, 72)
+    expect Text.from_chars(cells[0]).contains(" now ")
+    expect caption(game, 72) == if would_miss(game) { late_caption } else { usual_caption }
+
+    // A second call is played on the noise that the picture shows, and has to go the same way.
+    for column in now_column + 1..72 {
+      if game.phase is not :live { return }
+      var shown = quiet
+      for pitch in 0..pitch_count {
+        shown.pitches[pitch] = looks_like(cells[row_of(pitch)][column])
+      }
+
+      game.tick()
+      call.tick(shown)
+      expect game.call.outbound == call.outbound and game.call.inbound == call.inbound
+      if game.aunt_in(0) is some(voice) { expect shown == voice }
     }
   }
 }

@@ -9,6 +9,7 @@ import ./palette { faint, far_style, near_style, noise_glyph, noise_style, stron
 import ./protocol { tick_length }
 import ./report
 import ./scope
+import ./week_view
 
 const min_columns = 72
 const min_rows = 22
@@ -128,6 +129,7 @@ fn full_ending(game: Game) {
 
 fn short_ending(game: Game) {
   ui.text(report.outcome(game), style: strong)
+  if game.week() is some(week) { week_view.credit(week) }
   ui.text(
     "To read what Mabel received, make the window at least {min_columns} by {min_rows}, or press q "
       + "to quit and print it."
@@ -146,11 +148,13 @@ fn is_any_pressed(keys: [Key]) -> Bool { keys.any(key => ui.is_pressed(key)) }
 
 fn header(game: Game) {
   ui.row(gap: 2, padding: (1, 0), () => {
-    ui.label("STAY ON THE LINE", style: far_style)
+    title: Text = if game.night() is some(night) { night.title } else { "STAY ON THE LINE" }
+    ui.label(title, style: far_style)
     ui.label("line {game.line}", style: faint)
     ui.spacer()
     ui.label("{game.call.far.received.size} of {game.call.near.letter.size} letters")
     ui.label(report.stopwatch(game.call.time()), style: strong)
+    if game.week() is some(week) { week_view.credit(week) }
   })
 }
 

@@ -1,6 +1,8 @@
 // A Session runs the view with no terminal.
 import ./game { delivered_in }
+import ./night { Night }
 import ./tone { Tone }
+import ./week { Week, week_at, week_with }
 
 const up = "\x1b[A"
 const down = "\x1b[B"
@@ -250,4 +252,30 @@ test "every screen can be drawn at any size, whatever is pressed" (
     expect player.game.call.near.letter.first_items(player.game.call.far.received.size)
       == player.game.call.far.received
   }
+}
+
+test "the credit runs down in view, and stands out under 30 seconds" {
+  var player = Player.new((min_columns, min_rows))
+
+  // This is the widest that the header gets.
+  week = week_at(:wednesday, 9998).after_dial().after_call(2899, 500)
+  player.game = Game.dial(week)
+  expect player.screen().contains("0:00.0  Credit 0:30.1")
+  player.wait(1)
+  expect player.screen().contains("0:00.1  Credit 0:30.0")
+  player.wait(1)
+  player.press(each("", "p", "q"))
+  expect screen_words(player.screen())
+    .starts_with("Wednesday line 9999 500 of 560 letters 0:00.2 LOW CREDIT 0:29.9 ")
+}
+
+test "a week's ending has all of the night's letter, the call's time and the credit" {
+  night = each(Night.all)
+  var player = Player.new((min_columns, min_rows))
+  player.game = Game.dial(week_with(night, night.letter_size() - 1, 1m))
+  while player.game.phase is :live { player.game.tick() }
+  expect panel_words(player.screen()) == night.text
+  player.resize(each((min_columns, min_rows), (40, 8)))
+  expect player.screen().contains("Delivered in 0:01.2")
+    and player.screen().contains("Credit 0:53.8")
 }
