@@ -6,6 +6,7 @@ import io
 import screen_io { ScreenIo }
 import terminal
 import extra/term_ui as ui
+import ./app { App }
 import ./bands { LineNumber, line_count }
 import ./game { Game }
 import ./report
@@ -22,9 +23,9 @@ Options is cli.Cli { line as "--line NUMBER" }
 const time_to_stop = 5s
 
 // Takes over the terminal, runs the view until it ends, and then puts the terminal back.
-fn run_on_screen(edit game: Game) -> ui.Ending {
+fn run_on_screen(edit app: App) -> ui.Ending {
   (ending, received) = terminal.full_screen(time_to_stop, screen => with ScreenIo = screen.io() {
-    ui.run(edit game, (edit draft, edit provider) => with ui.View = edit provider {
+    ui.run(edit app, (edit draft, edit provider) => with ui.View = edit provider {
       view.show(edit draft)
     })
   })
@@ -36,15 +37,15 @@ fn run_on_screen(edit game: Game) -> ui.Ending {
 
 fn main() -> u8 {
   options = cli.read<Options>("stay-on-the-line") catch e { return cli.report(e) }
-  var game = Game.undialed(options.line else Random.below(line_count))
-  ending = run_on_screen(edit game) catch e {
+  var app = App.new(Game.undialed(options.line else Random.below(line_count)))
+  ending = run_on_screen(edit app) catch e {
     return io.report(1, "stay-on-the-line: can't use the terminal: {e}")
   }
 
   // The full screen has gone, so this leaves the call where it can still be read.
-  if game.phase is not :undialed {
-    Console.print(game.received_text())
-    Console.print(report.outcome(game))
+  if app.game.phase is not :undialed {
+    Console.print(app.game.received_text())
+    Console.print(report.outcome(app.game))
   }
 
   match ending {

@@ -1,6 +1,7 @@
 // What the screen shows, and what each key does.
 import extra/term_ui as ui
 import extra/tui { Key, Run }
+import ./app { App }
 import ./bands { line_after }
 import ./game { Game }
 import ./link
@@ -9,6 +10,7 @@ import ./palette { faint, far_style, near_style, noise_glyph, noise_style, stron
 import ./protocol { tick_length }
 import ./report
 import ./scope
+import ./week { Week }
 import ./week_view
 
 const min_columns = 72
@@ -24,20 +26,21 @@ const instructions: List<Text> = [
     + "the meeting pitch, ♥.",
 ]
 
-// This runs again after every key or timer, so the game is changed only inside a handler.
-pub fn show(edit game: Game) {
-  match game.phase {
-    :undialed => title_screen(edit game)
+// This runs again after every key or timer, so the app is changed only inside a handler.
+pub fn show(edit app: App) {
+  if app.between_calls is some(week) { return week_screen(edit app, week) }
+  match app.game.phase {
+    :undialed => title_screen(edit app)
     :live | :paused => ui.with_size((columns, rows) => {
-      if has_room(columns, rows) { call_screen(edit game) } else { too_small(edit game) }
+      if has_room(columns, rows) { call_screen(edit app.game) } else { too_small(edit app.game) }
     })
-    :delivered | :hung_up | :cut_off => ending_screen(edit game)
+    :delivered | :hung_up | :cut_off => ending_screen(edit app)
   }
 }
 
 fn has_room(columns: Size, rows: Size) -> Bool { columns >= min_columns and rows >= min_rows }
 
-fn title_screen(edit game: Game) {
+fn title_screen(edit app: App) {
   ui.spacer()
   ui.column(gap: 1, padding: (3, 0), () => {
     ui.label("S T A Y   O N   T H E   L I N E", style: far_style, align: :center)
@@ -57,8 +60,17 @@ fn title_screen(edit game: Game) {
   })
 
   ui.spacer()
-  key_help([("Space", "dial line {game.line}"), ("q", "quit")])
-  if is_any_pressed([:char(' '), :enter]) { game.resume() }
+  key_help([("Space", "dial line {app.game.line}"), ("w", "a week of calls"), ("q", "quit")])
+  if is_any_pressed([:char(' '), :enter]) { app.game.resume() }
+  if ui.is_pressed(:char('w')) { app.open_week() }
+  if ui.is_pressed(:char('q')) { ui.quit() }
+}
+
+fn week_screen(edit app: App, week: Week) {
+  week_view.summary(week)
+  action = if week.standing() is :open { "dial" } else { "set up a new week" }
+  key_help([("Space", action), ("q", "quit")])
+  if is_any_pressed([:char(' '), :enter]) { app.go_on() }
   if ui.is_pressed(:char('q')) { ui.quit() }
 }
 
@@ -102,13 +114,18 @@ fn call_screen(edit game: Game) {
 }
 
 // No key that's used to steer does anything here, since the call may end in the middle of a dodge.
-fn ending_screen(edit game: Game) {
+fn ending_screen(edit app: App) {
   ui.with_size((columns, rows) => {
-    if has_room(columns, rows) { full_ending(game) } else { short_ending(game) }
+    if has_room(columns, rows) { full_ending(app.game) } else { short_ending(app.game) }
   })
 
-  if ui.is_pressed(:char('r')) { game = game.redialed() }
-  if ui.is_pressed(:char('n')) { game = Game.new(line_after(game.line)) }
+  if app.game.dialed is none {
+    if ui.is_pressed(:char('r')) { app.game = app.game.redialed() }
+    if ui.is_pressed(:char('n')) { app.game = Game.new(line_after(app.game.line)) }
+  } else if ui.is_pressed(:char('n')) {
+    app.back_to_week()
+  }
+
   if ui.is_pressed(:char('q')) { ui.quit() }
 }
 
@@ -124,7 +141,11 @@ fn full_ending(game: Game) {
     if report.comparison(game) is some(comparison) { ui.label(comparison, align: :center) }
   })
 
-  key_help([("r", "redial this line"), ("n", "try the next line"), ("q", "quit")])
+  if game.dialed is none {
+    key_help([("r", "redial this line"), ("n", "try the next line"), ("q", "quit")])
+  } else {
+    key_help([("n", "back to the week"), ("q", "quit")])
+  }
 }
 
 fn short_ending(game: Game) {

@@ -9,16 +9,16 @@ const down = "\x1b[B"
 const right = "\x1b[C"
 const left = "\x1b[D"
 
-type Player { game: Game, session: ui.Session }
+type Player { app: App, session: ui.Session }
 
 fn Player.new(size: (Int, Int) = (80, 24)) -> Player {
-  var player = Player { game: Game.new(0), session: ui.Session.new(size) }
+  var player = Player { app: App.new(Game.new(0)), session: ui.Session.new(size) }
   _ = player.screen()
   player
 }
 
 fn Player.screen(edit self) -> Text {
-  @session.render((edit provider) => with ui.View = edit provider { show(edit @game) }).text()
+  @session.render((edit provider) => with ui.View = edit provider { show(edit @app) }).text()
 }
 
 fn Player.press(edit self, keys: Str) {
@@ -43,14 +43,14 @@ test "the letter appears as it arrives, beside the time" {
   var player = Player.new()
   player.wait(20)
   expect player.screen().contains("│ Dearest ▌")
-  expect player.screen().contains("8 of {player.game.call.near.letter.size} letters  0:02.0")
+  expect player.screen().contains("8 of {player.app.game.call.near.letter.size} letters  0:02.0")
 }
 
 test "the arrows or WASD aim, and Space or Enter announces" {
   var player = Player.new()
   player.press(each("{up}{up}{up}{down}{right}{right}{left} ", "wwwsdda\r"))
   player.wait(8)
-  expect player.game.call.far.tone == Tone { pitch: 8, width: :medium }
+  expect player.app.game.call.far.tone == Tone { pitch: 8, width: :medium }
 }
 
 test "the screen shows what's on the wire, and the status for the player's aim" {
@@ -65,8 +65,9 @@ test "no other key announces the aim" {
   var player = Player.new()
   player.press("{up}{right}{down}{left}wdsa{up}pp\tnrx")
   player.wait(3 * protocol.round_trip_ticks)
-  expect player.game.aim != tone.meeting_tone and player.game.call.ticks == 24
-  expect player.game.call.near.wanted is none and player.game.call.far.tone == tone.meeting_tone
+  expect player.app.game.aim != tone.meeting_tone and player.app.game.call.ticks == 24
+  expect player.app.game.call.near.wanted is none
+    and player.app.game.call.far.tone == tone.meeting_tone
 }
 
 test "p holds the call, and nothing can be announced meanwhile" {
@@ -74,10 +75,10 @@ test "p holds the call, and nothing can be announced meanwhile" {
   player.wait(10)
   player.press("p{up}")
   player.wait(10)
-  expect player.screen().contains("ON HOLD") and player.game.call.ticks == 10
+  expect player.screen().contains("ON HOLD") and player.app.game.call.ticks == 10
   player.press(each("p", " "))
   player.wait(10)
-  expect player.game.call.ticks == 20 and player.game.call.far.tone == tone.meeting_tone
+  expect player.app.game.call.ticks == 20 and player.app.game.call.far.tone == tone.meeting_tone
 }
 
 test "q hangs up and shows what arrived, and a second q quits" {
@@ -87,15 +88,15 @@ test "q hangs up and shows what arrived, and a second q quits" {
   expect player.screen().contains("You hung up after 0:02.0")
   expect player.screen().contains("│ Dearest  ")
   player.press(" \rwasdp{up}")
-  expect player.game.phase == :hung_up and not player.session.has_quit()
+  expect player.app.game.phase == :hung_up and not player.session.has_quit()
   player.press("q")
   expect player.session.has_quit()
 }
 
 test "a hang-up at any moment shows just the text that arrived, and the time" (ticks: u8) {
   var player = Player.new((min_columns, min_rows))
-  for _ in 0..4 * Int(ticks) { player.game.tick() }
-  call = player.game.call
+  for _ in 0..4 * Int(ticks) { player.app.game.tick() }
+  call = player.app.game.call
   player.press("q")
   expect panel_words(player.screen()) == Text.from_chars(call.far.received).trim()
   expect player.screen()
@@ -105,17 +106,17 @@ test "a hang-up at any moment shows just the text that arrived, and the time" (t
 test "r dials the same line again, and n dials the next" {
   (key, line) = each(("r", 9999), ("n", 0))
   var player = Player.new()
-  player.game = Game.new(9999)
+  player.app.game = Game.new(9999)
   player.wait(20)
   player.press("q{key}")
   player.wait(3)
-  expect player.game.line == line and player.game.call.ticks == 3
+  expect player.app.game.line == line and player.app.game.call.ticks == 3
 }
 
 test "after a redial, the ending shows the best time" {
   var player = Player.new((min_columns, min_rows))
-  while player.game.phase is :live { player.game.tick() }
-  best = report.stopwatch(player.game.call.time())
+  while player.app.game.phase is :live { player.app.game.tick() }
+  best = report.stopwatch(player.app.game.call.time())
   player.press("rq")
   expect player.screen().contains("Your best on this line is {best}.")
 }
@@ -129,14 +130,14 @@ fn panel_words(screen: Str) -> Text {
 test "the live panel ends with the newest letters, and is full once they overflow it" {
   size = each((min_columns, min_rows), (80, 24))
   var player = Player.new(size)
-  player.game = Game.new(each(0..3))
-  while player.game.phase is :live {
+  player.app.game = Game.new(each(0..3))
+  while player.app.game.phase is :live {
     // A row may break at a space or inside a word, so spaces aren't compared.
     shown = live_panel(player.screen())
-    text = "{player.game.received_text()}▌".replace(" ", "")
+    text = "{player.app.game.received_text()}▌".replace(" ", "")
     expect shown.join("").ends_with("▌") and text.ends_with(shown.join(""))
     expect shown.join("") == text or shown.all(row => not row.is_empty())
-    for _ in 0..40 { player.game.tick() }
+    for _ in 0..40 { player.app.game.tick() }
   }
 }
 
@@ -148,7 +149,7 @@ fn live_panel(screen: Str) -> List<Text> {
 
 test "the legend says which tones each kind of noise jams, before and during a call" {
   var player = Player.new((min_columns, min_rows))
-  player.game = each(Game.undialed(0), Game.new(0))
+  player.app.game = each(Game.undialed(0), Game.new(0))
   expect player.screen().contains("░░ jams a wide tone  ▒▒ jams medium too  ▓▓ jams them all")
 }
 
@@ -157,32 +158,32 @@ test "the screen has the whole picture of the line, as far ahead as the window i
   var player = Player.new((columns, rows))
   player.wait(60)
   var frame = tui.Frame.new((columns, scope.rows))
-  scope.draw(edit frame, player.game)
+  scope.draw(edit frame, player.app.game)
   expect player.screen().lines()[1..1 + scope.rows] == frame.text().lines()
 }
 
 test "a delivered letter is shown whole, with its time" {
   var player = Player.new(each((80, 24), (min_columns, min_rows)))
-  player.game = Game.new(each(0..3))
-  while player.game.phase is :live { player.game.tick() }
-  expect panel_words(player.screen()) == Text.from_chars(player.game.call.near.letter)
-  expect player.screen().contains("Delivered in {report.stopwatch(player.game.call.time())}")
+  player.app.game = Game.new(each(0..3))
+  while player.app.game.phase is :live { player.app.game.tick() }
+  expect panel_words(player.screen()) == Text.from_chars(player.app.game.call.near.letter)
+  expect player.screen().contains("Delivered in {report.stopwatch(player.app.game.call.time())}")
 }
 
 test "the ending shows Mabel's answer" {
   var player = Player.new((min_columns, min_rows))
-  player.game = delivered_in(39.9s)
+  player.app.game = delivered_in(39.9s)
   expect player.screen().contains("Mabel: \"Oh, Walter. All my lights came on at once.\"")
 }
 
 test "the instructions fit, and the clock doesn't start until Space is pressed" {
   var player = Player.new((min_columns, min_rows))
-  player.game = Game.undialed(7)
+  player.app.game = Game.undialed(7)
   player.wait(10)
   expect player.screen().contains("Space dial line 7") and not player.screen().contains("…")
   player.press(" ")
   player.wait(10)
-  expect player.game.call.ticks == 10 and not player.screen().contains("…")
+  expect player.app.game.call.ticks == 10 and not player.screen().contains("…")
 }
 
 test "a window that's too small puts the call on hold" {
@@ -193,7 +194,7 @@ test "a window that's too small puts the call on hold" {
   expect player.screen().contains("at least 72 by 22")
   player.resize((80, 24))
   player.wait(10)
-  expect player.screen().contains("ON HOLD") and player.game.call.ticks == 10
+  expect player.screen().contains("ON HOLD") and player.app.game.call.ticks == 10
 }
 
 test "a hang-up in a window that's too small gives the time, and says how to read the text" {
@@ -204,7 +205,7 @@ test "a hang-up in a window that's too small gives the time, and says how to rea
   expect screen_words(player.screen()).contains("You hung up after 0:10.0, with 48 of 575 letters")
   expect screen_words(player.screen()).contains("at least 72 by 22")
   player.resize((80, 24))
-  expect panel_words(player.screen()) == player.game.received_text().trim()
+  expect panel_words(player.screen()) == player.app.game.received_text().trim()
 }
 
 fn screen_words(screen: Str) -> Text { screen.words().list().join(" ") }
@@ -221,19 +222,19 @@ test "an ending has the time, and either the whole text or the window size that 
   is_redial: Bool,
 ) {
   var player = Player.new((columns, rows))
-  player.game = Game.new(line)
+  player.app.game = Game.new(line)
   if is_redial {
-    while player.game.phase is :live { player.game.tick() }
-    player.game = player.game.redialed()
+    while player.app.game.phase is :live { player.app.game.tick() }
+    player.app.game = player.app.game.redialed()
   }
 
   // The longer calls are delivered before this hangs up.
-  for _ in 0..10 * Int(ticks) { player.game.tick() }
-  player.game.hang_up()
+  for _ in 0..10 * Int(ticks) { player.app.game.tick() }
+  player.app.game.hang_up()
   screen = player.screen()
-  expect screen_words(screen).contains(report.outcome(player.game))
+  expect screen_words(screen).contains(report.outcome(player.app.game))
   if not screen_words(screen).contains("at least 72 by 22") or (columns >= 72 and rows >= 22) {
-    expect panel_words(screen) == player.game.received_text().trim()
+    expect panel_words(screen) == player.app.game.received_text().trim()
   }
 }
 
@@ -243,14 +244,14 @@ test "every screen can be drawn at any size, whatever is pressed" (
   choices: List<u8>,
 ) {
   var player = Player.new((Int(columns), Int(rows)))
-  player.game = Game.undialed(0)
+  player.app.game = Game.undialed(0)
   _ = player.screen()
   for choice in choices.first_items(20) {
     events = player.session.active_events()
     player.session.send_event(events[choice % events.size])
     player.wait(2)
-    expect player.game.call.near.letter.first_items(player.game.call.far.received.size)
-      == player.game.call.far.received
+    expect player.app.game.call.near.letter.first_items(player.app.game.call.far.received.size)
+      == player.app.game.call.far.received
   }
 }
 
@@ -259,7 +260,7 @@ test "the credit runs down in view, and stands out under 30 seconds" {
 
   // This is the widest that the header gets.
   week = week_at(:wednesday, 9998).after_dial().after_call(2899, 500)
-  player.game = Game.dial(week)
+  player.app.game = Game.dial(week)
   expect player.screen().contains("0:00.0  Credit 0:30.1")
   player.wait(1)
   expect player.screen().contains("0:00.1  Credit 0:30.0")
@@ -272,10 +273,95 @@ test "the credit runs down in view, and stands out under 30 seconds" {
 test "a week's ending has all of the night's letter, the call's time and the credit" {
   night = each(Night.all)
   var player = Player.new((min_columns, min_rows))
-  player.game = Game.dial(week_with(night, night.letter_size() - 1, 1m))
-  while player.game.phase is :live { player.game.tick() }
+  player.app.game = Game.dial(week_with(night, night.letter_size() - 1, 1m))
+  while player.app.game.phase is :live { player.app.game.tick() }
   expect panel_words(player.screen()) == night.text
   player.resize(each((min_columns, min_rows), (40, 8)))
   expect player.screen().contains("Delivered in 0:01.2")
     and player.screen().contains("Credit 0:53.8")
+}
+
+fn Player.shows(edit self, words: Str) -> Bool { screen_words(@screen()).contains(words) }
+
+// A player in the smallest window, who has just dialed this week's next call.
+fn Player.dialing(week: Week) -> Player {
+  var player = Player.new((min_columns, min_rows))
+  player.app.game = Game.dial(week)
+  player
+}
+
+test "w starts a week on the title screen's line, and only n leads back to it from an ending" {
+  var player = Player.new((min_columns, min_rows))
+  player.app.game = Game.undialed(9999)
+  expect player.shows("w a week of calls")
+  player.press("w")
+  player.wait(10)
+  expect player.shows("Monday 0 of 575 letters 0:00.0 tonight Tuesday 0 of 566 letters 0:00.0")
+  expect player.shows("Credit 7:00.0 Next line 9999 No best week yet")
+
+  player.press(" ")
+  expect player.shows("Monday line 9999 0 of 575 letters 0:00.0 Credit 6:55.0")
+  player.wait(30)
+  player.press("qr \rwasdp{up}")
+  player.wait(10)
+  expect player.shows("12 of 575 letters 0:03.0 Credit 6:52.0 You hung up")
+    and not player.shows("redial")
+  expect panel_words(player.screen()) == "Dearest Mabe"
+
+  player.press("n")
+  expect player.shows("Monday 12 of 575 letters 0:03.0 tonight")
+    and player.shows("Credit 6:52.0 Next line 0")
+  player.press("q")
+  expect player.session.has_quit()
+}
+
+test "the week's screen says how often the aunt will pick up, and fits" {
+  (night, words) = each(
+    (Night.monday, "won't pick up"),
+    (:tuesday, "will pick up every 20 seconds"),
+    (:wednesday, "will pick up every 15 seconds"),
+    (:thursday, "will pick up every 15 seconds"),
+    (:friday, "will pick up every 10 seconds"),
+  )
+  var player = Player.dialing(week_at(night))
+  player.press("qn")
+  expect player.shows("The aunt {words} tonight.") and not player.shows("…")
+}
+
+test "a letter that took calls of 25.0 and 34.9 seconds is answered for 59.9, and Tuesday follows" {
+  var player = Player.dialing(Week.new(0).after_dial().after_call(250, 335))
+  player.wait(1)
+  player.press("{right} ")
+  while player.app.game.phase is :live { player.app.game.tick() }
+  expect player.shows("Delivered in 0:34.9")
+  expect player.shows("You still have the finest handshake in the county. Yes. ACK. Yes.")
+  player.press("n")
+  expect player.shows("Monday 575 of 575 letters 0:59.9 delivered")
+  expect player.shows("Tuesday 0 of 566 letters 0:00.0 tonight") and player.shows("Credit 5:50.1")
+}
+
+test "a finished week gives its result and Mabel's last word, and Space sets up a new one" {
+  (week, ending, verdict, best) = each(
+    (
+      week_with(:monday, 0, 7s),
+      "You were cut off after 0:02.0",
+      "YOU LOST THE WEEK",
+      "No best week yet",
+    ),
+    (week_with(:monday, 571, 6.2s), "Delivered in 0:01.2", "YOU LOST THE WEEK", "No best week yet"),
+    (
+      week_with(:friday, 566, 6.2s),
+      "Delivered in 0:01.2",
+      "YOU WON THE WEEK, with 0:00.0",
+      "Best week: 0:00.0",
+    ),
+  )
+  var player = Player.dialing(week)
+  player.wait(30)
+  expect player.shows("LOW CREDIT 0:00.0 {ending}")
+  player.press("n")
+  expect player.shows(verdict) and player.shows("Mabel: \"") and not player.shows("…")
+  player.press(" ")
+  expect player.shows("Monday 0 of 575 letters 0:00.0 tonight")
+  expect player.shows("Credit 7:00.0 Next line {week.next_line + 1} {best}")
 }
