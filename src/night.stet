@@ -1,4 +1,5 @@
 // The nights of a week. Each has its own letter, and the aunt makes the later ones harder.
+import json { Json }
 import ./aunt { Aunt }
 import ./letters { friday_letter, monday_letter, thursday_letter, tuesday_letter, wednesday_letter }
 
@@ -11,6 +12,8 @@ pub table Night | title: Str  | text: Str        | aunt: Aunt? {
   thursday      | "Thursday"  | thursday_letter  | Aunt { period: 150, gap_reach: 0 }
   friday        | "Friday"    | friday_letter    | Aunt { period: 100, gap_reach: 0 }
 }
+
+pub Night is Json
 
 pub fn Night.letter(self) -> List<Char> { @text.char_list() }
 

@@ -1,4 +1,5 @@
 // A week of calls on one phone card, as it stands between two of them.
+import json { Json }
 import ./bands { LineNumber, line_after }
 import ./night { Night, night_count }
 import ./protocol { tick_length }
@@ -48,6 +49,8 @@ pub type Week {
     @best_ticks is some(best) and best >= @credit_ticks
   }
   claim if @best_ticks is some(best) { best <= card_ticks - night_count * fee_ticks }
+
+pub Week is Json { is_saved = true }
 
 pub fn Week.new(line: LineNumber) -> Week {
   claim result.tonight == :monday and result.dials == 0

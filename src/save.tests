@@ -1,0 +1,89 @@
+import system { FakeDisk, FakeEnv }
+import ./night { Night }
+import ./week { week_with }
+
+pub const saved_at = "/home/walter/.stay-on-the-line/week.json"
+
+pub fn env_with_home() -> FakeEnv { FakeEnv { vars: Map.of_pairs([("HOME", "/home/walter")]) } }
+
+with Env = env_with_home(), Fs, Disk, FileInfo, FileControl = FakeDisk.new()
+
+fn refusal() -> Text {
+  _ = read() catch e { return e.message }
+  "it was read"
+}
+
+test "with no save there's no week, and looking makes no file" {
+  expect read() is none and Fs.files.is_empty()
+}
+
+test "a week reads back as it was saved" {
+  night = each(Night.all)
+  week = week_with(night, each(0, 12, night.letter_size()), each(0s, 1m))
+  write(week)
+  expect read() == week
+}
+
+const sample = `{"tonight":"tuesday","received":12,"night_ticks":[599,30,0,0,0],"dials":3,`
+  + `"credit_ticks":3421,"next_line":7,"best_ticks":300}`
+
+test "a save in the first format opens" {
+  Fs.files[saved_at] = copy sample.bytes
+  week = read() else panic("there's no save")
+  expect week.tonight == :tuesday and week.received == 12 and week.time_on(:monday) == 59.9s
+  expect week.credit() == 5m + 42.1s and week.next_line == 7 and week.best() == 30s
+}
+
+test "a save that's cut short anywhere is refused by name" {
+  for size in 0..sample.size {
+    Fs.files[saved_at] = copy sample.bytes[..size]
+    expect refusal() == "{saved_at}: it's damaged, or makes no sense"
+  }
+}
+
+test "a save that makes no sense is refused" {
+  on_friday = sample
+    .replace("tuesday", "friday")
+    .replace(`599,30,0,0,0],"dials":3`, `200,100,100,100,29],"dials":5`)
+  expect decode(on_friday) succeeds
+  nonsense: Text = each(
+    sample.replace("3421", "3422"),
+    sample.replace("599", "4021").replace("3421", "-1"),
+    sample.replace("599", "9223372036854775807"),
+    sample.replace(":12,", ":566,"),
+    sample.replace(":12,", ":-1,"),
+    sample.replace("tuesday", "sunday"),
+    sample.replace("tuesday", "monday"),
+    sample.replace("599,30", "0,629"),
+    sample.replace("599,30", "629,0"),
+    sample.replace(",0]", "]"),
+    sample.replace(":3,", ":1,").replace("3421", "3521"),
+    sample.replace(":7,", ":10000,"),
+    sample.replace(":300", ":4200"),
+    sample.replace("best_ticks", "best"),
+    sample.replace(`"received":12,`, ""),
+    on_friday.replace(":12,", ":571,"),
+    on_friday.replace(":12,", ":570,"),  // This win is better than the best.
+  )
+  Fs.files[saved_at] = copy nonsense.bytes
+  expect refusal() == "{saved_at}: it's damaged, or makes no sense"
+}
+
+test "a save that can't be opened isn't taken for a missing one" {
+  write(Week.new(0))
+  Fs.denied = [saved_at]
+  expect refusal().starts_with("{saved_at}: ")
+}
+
+test "a write that fails leaves the last save" {
+  write(Week.new(0))
+  Fs.free_bytes = 0
+  expect write(Week.new(1)) fails Problem { .. }
+  expect read() == Week.new(0)
+}
+
+test "with no home folder there's no save, and none can be made" {
+  Env.vars.clear()
+  expect read() is none
+  expect write(Week.new(0)) fails Problem { message: "HOME isn't set" }
+}
