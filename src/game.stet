@@ -129,8 +129,13 @@ pub fn Game.resume(edit self) {
   if @phase is :undialed | :paused { @phase = :live }
 }
 
+pub fn Game.is_in_progress(self) -> Bool { @phase is :live | :paused }
+
 pub fn Game.hang_up(edit self) {
-  if @phase is :live | :paused { @phase = :hung_up }
+  // Hanging up costs nothing, and Mabel keeps what she has.
+  claim @call == old @call and @dialed == old @dialed
+
+  if @is_in_progress() { @phase = :hung_up }
 }
 
 // Returns a new call on the same line, which has the same noise.

@@ -25,9 +25,13 @@ const time_to_stop = 5s
 // Takes over the terminal, runs the view until it ends, and then puts the terminal back.
 fn run_on_screen(edit app: App) -> ui.Ending {
   (ending, received) = terminal.full_screen(time_to_stop, screen => with ScreenIo = screen.io() {
-    ui.run(edit app, (edit draft, edit provider) => with ui.View = edit provider {
+    stopped = ui.run(edit app, (edit draft, edit provider) => with ui.View = edit provider {
       view.show(edit draft)
     })
+
+    // This comes first, since putting the terminal back may fail or stall.
+    app.leave()
+    stopped
   })
 
   // If a signal stopped the program, it exits by that signal once main has returned.
@@ -46,6 +50,10 @@ fn main() -> u8 {
   if app.game.phase is not :undialed {
     Console.print(app.game.received_text())
     Console.print(report.outcome(app.game))
+  }
+
+  if app.unsaved is some(unsaved) {
+    io.print_error("stay-on-the-line: your week wasn't saved: {unsaved.problem.message}")
   }
 
   match ending {

@@ -5,6 +5,7 @@ import ./noise { Noise }
 pub const near_style = Style { color: :numbered(42), bold: true }
 pub const far_style = Style { color: :numbered(213), bold: true }
 pub const alarm = Style { color: :numbered(203), bold: true }
+pub const alarm_tag = Style { ..alarm, reverse: true }
 pub const strong = Style { bold: true }
 pub const faint = Style { dim: true }
 

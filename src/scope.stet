@@ -4,7 +4,9 @@ import extra/tui { Frame, Style }
 import ./deadline
 import ./game { Game }
 import ./noise { Noise, Spectrum, spoils }
-import ./palette { alarm, faint, far_style, near_style, noise_glyph, noise_style, strong }
+import ./palette {
+  alarm, alarm_tag, faint, far_style, near_style, noise_glyph, noise_style, strong,
+}
 import ./tone { Pitch, Tone, hertz, meeting_tone, pitch_count }
 
 // One for each pitch, below a row of captions.
@@ -79,7 +81,7 @@ fn name_aunt(edit frame: Frame, game: Game, ticks_in_sight: Size) {
   for ticks in 0..ticks_in_sight {
     if game.aunt_in(ticks) is none { continue }
     tag = if ticks == 0 { "AUNT IS ON" } else { "AUNT AHEAD" }
-    return frame.put(far_column, 0, tag, Style { ..alarm, reverse: true })
+    return frame.put(far_column, 0, tag, alarm_tag)
   }
 }
 

@@ -6,7 +6,9 @@ import ./bands { line_after }
 import ./game { Game }
 import ./link
 import ./noise { Noise }
-import ./palette { faint, far_style, near_style, noise_glyph, noise_style, strong }
+import ./palette {
+  alarm, alarm_tag, faint, far_style, near_style, noise_glyph, noise_style, strong,
+}
 import ./protocol { tick_length }
 import ./report
 import ./scope
@@ -28,11 +30,16 @@ const instructions: List<Text> = [
 
 // This runs again after every key or timer, so the app is changed only inside a handler.
 pub fn show(edit app: App) {
+  // Every screen leaves this corner free, beside its keys.
+  if app.unsaved is not none {
+    ui.overlay(:bottom_right, () => ui.label("NOT SAVED", style: alarm_tag))
+  }
+
   if app.between_calls is some(week) { return week_screen(edit app, week) }
   match app.game.phase {
     :undialed => title_screen(edit app)
     :live | :paused => ui.with_size((columns, rows) => {
-      if has_room(columns, rows) { call_screen(edit app.game) } else { too_small(edit app.game) }
+      if has_room(columns, rows) { call_screen(edit app) } else { too_small(edit app) }
     })
     :delivered | :hung_up | :cut_off => ending_screen(edit app)
   }
@@ -55,7 +62,14 @@ fn title_screen(edit app: App) {
     ]
 
     ui.styled_text(logo, align: :center)
-    for paragraph in instructions { ui.text(paragraph) }
+    if app.unreadable is some(problem) {
+      ui.text("The save can't be read, and has been left as it is.", style: alarm)
+      ui.text(problem.message)
+      ui.text("To play a week, mend or remove it, and press w again.")
+    } else {
+      for paragraph in instructions { ui.text(paragraph) }
+    }
+
     legend()
   })
 
@@ -68,6 +82,12 @@ fn title_screen(edit app: App) {
 
 fn week_screen(edit app: App, week: Week) {
   week_view.summary(week)
+  if app.unsaved is some(unsaved) {
+    ui.column(padding: (3, 0), () => {
+      ui.text("Saving failed, but you can play on. {unsaved.problem.message}", style: alarm)
+    })
+  }
+
   action = if week.standing() is :open { "dial" } else { "set up a new week" }
   key_help([("Space", action), ("q", "quit")])
   if is_any_pressed([:char(' '), :enter]) { app.go_on() }
@@ -75,24 +95,25 @@ fn week_screen(edit app: App, week: Week) {
 }
 
 // The player can't dodge noise that isn't on the screen, so the call goes on hold.
-fn too_small(edit game: Game) {
+fn too_small(edit app: App) {
   ui.text("The call is on hold until the window is at least {min_columns} by {min_rows}.")
-  if game.phase is :live and ui.every("hold", tick_length) { game.pause() }
-  if ui.is_pressed(:char('q')) { game.hang_up() }
+  if app.game.phase is :live and ui.every("hold", tick_length) { app.game.pause() }
+  if ui.is_pressed(:char('q')) { app.hang_up() }
 }
 
-fn call_screen(edit game: Game) {
-  is_paused = game.phase is :paused
+fn call_screen(edit app: App) {
+  is_paused = app.game.phase is :paused
   if is_paused {
-    if is_any_pressed([:char('p'), :char(' '), :enter]) { game.resume() }
+    if is_any_pressed([:char('p'), :char(' '), :enter]) { app.game.resume() }
   } else {
-    if ui.every("tick", tick_length) { game.tick() }
-    if ui.is_pressed(:char('p')) { game.pause() }
-    steer(edit game)
+    if ui.every("tick", tick_length) { app.tick() }
+    if ui.is_pressed(:char('p')) { app.game.pause() }
+    steer(edit app.game)
   }
 
-  if ui.is_pressed(:char('q')) { game.hang_up() }
+  if ui.is_pressed(:char('q')) { app.hang_up() }
 
+  game = app.game
   header(game)
   ui.canvas(height: :fixed(scope.rows), (edit frame) => scope.draw(edit frame, game))
   legend()

@@ -1,8 +1,13 @@
 // A Session runs the view with no terminal.
+import io
+import system { FakeDisk }
 import ./game { delivered_in }
 import ./night { Night }
+import ./save { env_with_home, saved_at }
 import ./tone { Tone }
 import ./week { Week, week_at, week_with }
+
+with Env = env_with_home(), Fs, Disk, FileInfo, FileControl = FakeDisk.new()
 
 const up = "\x1b[A"
 const down = "\x1b[B"
@@ -364,4 +369,62 @@ test "a finished week gives its result and Mabel's last word, and Space sets up 
   player.press(" ")
   expect player.shows("Monday 0 of 575 letters 0:00.0 tonight")
   expect player.shows("Credit 7:00.0 Next line {week.next_line + 1} {best}")
+}
+
+test "a new week, a dial and each way that a call ends are saved at once" {
+  (credit, columns, keys) =
+    each((6.1s, 80, ""), (6.2s, 80, ""), (7s, 80, "q"), (7s, 80, "pq"), (7s, 40, "q"))
+  start = week_with(:friday, 566, credit)
+  save.write(start)
+  var player = Player.new()
+  player.app.game = Game.undialed(42)
+  player.press("w ")
+  player.wait(10)
+  expect save.read() == start.after_dial()
+
+  player.resize((columns, 24))
+  player.press(keys)
+  player.wait(2)
+  expect not player.app.game.is_in_progress() and save.read() == player.app.game.week()
+  player.press("n ")
+  expect save.read() == player.app.game.week().map(week => week.next())
+}
+
+test "when saving fails, every screen says so and still fits, until a save works" {
+  night = each(Night.all)
+
+  // This night's time gets the longest of Mabel's answers.
+  save.write(week_at(night).after_dial().after_call(450, night.letter_size() - 1))
+  Fs.free_bytes = 0
+  var player = Player.new((min_columns, min_rows))
+  player.app.game = Game.undialed(0)
+  player.press("w ")
+  expect player.shows("q hang up NOT SAVED") and not player.shows("…")
+  player.wait(12)
+  expect player.shows("q quit NOT SAVED") and player.shows("Yes. ACK. Yes.\"")
+  expect panel_words(player.screen()) == night.text and not player.shows("…")
+  player.press("n")
+  expect player.shows("Saving failed, but you can play on. {saved_at}: ") and not player.shows("…")
+
+  Fs.free_bytes = 1_000_000
+  player.press(" ")
+  expect not player.shows("NOT SAVED") and save.read()?.tonight == (night.next() else :monday)
+}
+
+test "w names a save that's cut in half and leaves it alone, and a single call still works" {
+  save.write(Week.new(0))
+  whole = io.read(saved_at)
+  Fs.files[saved_at] = copy whole[..whole.size / 2]
+  var player = Player.new((min_columns, min_rows))
+  player.app.game = Game.undialed(1)
+  player.press("w")
+  expect player.shows("The save can't be read") and player.shows(saved_at) and not player.shows("…")
+
+  player.press(" ")
+  player.wait(210)
+  expect player.app.game.received_text().starts_with("My own Mabel")
+  expect not player.shows("Credit") and not player.shows("AUNT")
+  player.press("qq")
+  player.app.leave()
+  expect io.read(saved_at) == whole[..whole.size / 2]
 }

@@ -1,8 +1,7 @@
 // Draws how the week stands.
 import extra/term_ui as ui
-import extra/tui { Style }
 import ./night { Night }
-import ./palette { alarm, faint, far_style, near_style, strong }
+import ./palette { alarm_tag, faint, far_style, near_style, strong }
 import ./protocol { tick_length }
 import ./report { stopwatch }
 import ./week { Week }
@@ -15,7 +14,7 @@ const rules =
 
 pub fn credit(week: Week) {
   if week.credit() < low_credit {
-    ui.label("LOW CREDIT {stopwatch(week.credit())}", style: Style { ..alarm, reverse: true })
+    ui.label("LOW CREDIT {stopwatch(week.credit())}", style: alarm_tag)
   } else {
     ui.label("Credit {stopwatch(week.credit())}")
   }
