@@ -73,6 +73,7 @@ While an earlier request is out, mine waits for the rest of that round trip, up 
 
 ### Saving
 - The week and your best are saved at each new week, dial and call's end. Ctrl-C, SIGTERM and a closed terminal end a call as hanging up does.
+- A call waits for its dial to be saved. However slow the disk is, only its first tick falls due meanwhile.
 - Killing the program loses only the call in progress. Its fee stays paid, and its line stays used.
 - The save is read only when you press `w`. With two copies running, the last save stands, whole, with its own best week.
 - If the save can't be read or makes no sense, `w` says so, names it and leaves it untouched. There's no week until it's mended or removed, but single calls work.

@@ -1,0 +1,160 @@
+// These tests run copies of the real program on a simulated machine, which has a home folder.
+import sim
+import extra/tui
+import server/scenarios { HostProcess, becomes_true, read_file, set_disk_fault, start_command }
+import ./bands { LineNumber }
+import ./main
+import ./save { saved_at }
+
+fn on_machine(scene: fn()) {
+  // The keys are timed to the tick, so the disk takes no time unless a test slows it down.
+  run_as_written()
+  sim.set_max_delay(0ms)
+  scenarios.run(main.main, autostart: false, settings: ["HOME=/home/walter"], scene)
+}
+
+// Expects the screen to show these words, however they're spaced.
+fn see(program: HostProcess, words: Str) {
+  var pane = tui.Pane.new(80, 24, 0)
+  _ = pane.push(program.terminal_output().bytes)
+  expect pane.frame(0).text().words().list().join(" ").contains(words)
+}
+
+// It looks a little after that time, so that no key coincides with a tick.
+fn press(program: HostProcess, keys: Str, expected: Str, after: Duration = 0s) {
+  program.type_text(keys)
+  scenarios.wait(after + 20ms)
+  see(program, expected)
+}
+
+fn open_week(line: LineNumber, expected: Str) -> HostProcess {
+  program = start_command("--line {line}", has_terminal: true)
+  press(program, "", "dial line {line}")
+  press(program, "w", expected)
+  program
+}
+
+fn quit(program: HostProcess) {
+  program.type_text("q")
+  expect program.wait_for_exit(5s) == 0
+}
+
+test "however a week's call is ended, it's saved and printed, and the next start goes on from there"
+    with scenarios {
+  way = each(0..5)
+  on_machine(() => {
+    first = open_week(9999, "Credit 7:00.0 Next line 9999 No best week")
+    press(first, " ", "0:03.0 Credit 6:52.0", after: 3s)
+    match way {
+      0 => first.type_text("qq")
+      1 => first.type_text("\x03")
+      2 => first.type_text("p\x03")
+      3 => first.signal(:term)
+      else => first.signal(:hup)
+    }
+
+    expect first.wait_for_exit(5s) is not none
+    expect first.stdout()
+      .replace("\r", "")
+      .ends_with("Dearest Mabe\nYou hung up after 0:03.0, with 12 of 575 letters delivered.\n")
+
+    second = open_week(42, "Monday 12 of 575 letters 0:03.0")
+    press(second, " ", "line 0 12 of 575 letters 0:00.0 Credit 6:47.0")
+    press(second, "dd ", "Dearest Mabel, it is past midnig▌", after: 1.2s)
+    press(second, "p", "ON HOLD")
+    scenarios.wait(10s)
+    press(second, "qn", "Monday 32 of 575 letters 0:04.2")
+    see(second, "Credit 6:45.8 Next line 1")
+    quit(second)
+  })
+}
+
+test "a kill loses only the call in progress, whose fee stays paid" with scenarios {
+  on_machine(() => {
+    first = open_week(7, "Credit 7:00.0")
+    press(first, " ", "0:02.0", after: 2s)
+    press(first, "qn ", "0:03.0", after: 3s)
+    first.signal(:kill)
+
+    second = open_week(7, "Monday 8 of 575 letters 0:02.0")
+    see(second, "Credit 6:48.0 Next line 9")
+    quit(second)
+  })
+}
+
+test "with two copies in a call at once, the last save stands, and quitting isn't a save"
+    with scenarios {
+  on_machine(() => {
+    first = open_week(7, "Credit 7:00.0")
+    second = open_week(42, "Next line 7")
+    second.type_text(" ")
+    press(first, " ", "0:01.0", after: 1s)
+    press(first, "qn q", "Credit 6:49.0")
+    press(second, "", "0:03.0", after: 2s)
+    press(second, "q", "You hung up")
+    quit(second)
+    quit(first)
+
+    third = open_week(0, "Monday 12 of 575 letters 0:03.0")
+    see(third, "Credit 6:52.0 Next line 8")
+    quit(third)
+  })
+}
+
+test "a signal in the middle of a slow save doesn't lose it" with scenarios {
+  delay = each(50ms, 150ms, 250ms)
+  on_machine(() => {
+    first = open_week(7, "Credit 7:00.0")
+    press(first, " ", "0:02.0", after: 2s)
+    set_disk_fault(:slow(200ms))
+    first.type_text("q")
+    scenarios.wait(delay)
+    first.signal(:term)
+    expect first.wait_for_exit(5s) is not none
+    set_disk_fault(:ok)
+    quit(open_week(7, "Monday 8 of 575 letters 0:02.0"))
+  })
+}
+
+test "quitting tries a failed save again, and says so if it still fails" with scenarios {
+  is_mended = each(true, false)
+  on_machine(() => {
+    set_disk_fault(:full)
+    first = open_week(7, "Saving failed")
+    press(first, " ", "0:02.0", after: 2s)
+    press(first, "q", "q quit NOT SAVED")
+    if is_mended { set_disk_fault(:ok) }
+    quit(first)
+    expect first.terminal_output().contains("your week wasn't saved") == not is_mended
+    if is_mended {
+      quit(open_week(7, "Monday 8 of 575 letters 0:02.0"))
+    } else {
+      expect read_file(saved_at) is none
+    }
+  })
+}
+
+test "a single call saves nothing" with scenarios {
+  on_machine(() => {
+    program = start_command("--line 1", has_terminal: true)
+    press(program, " ", "0:02.0", after: 2s)
+    program.type_text("qn\x03")
+    expect program.wait_for_exit(5s) == 130 and read_file(saved_at) is none
+  })
+}
+
+test "a call doesn't start until its fee has been saved, and the clock skips that wait"
+    with scenarios {
+  on_machine(() => {
+    program = open_week(7, "Credit 7:00.0")
+    unpaid = read_file(saved_at)
+    set_disk_fault(:slow(500ms))
+    program.type_text(" ")
+    while not program.terminal_output().contains("Screeching") { scenarios.wait(20ms) }
+    expect read_file(saved_at) != unpaid
+
+    // The first tick is timed from the key, so it's due by now.
+    see(program, "0:00.1 Credit 6:54.9")
+    program.signal(:kill)
+  })
+}
