@@ -1,6 +1,8 @@
 import ./call { Call }
+import ./game { Game }
 import ./protocol { round_trip_ticks }
 import ./tone { Tone, Width, meeting_tone }
+import ./week { Week }
 
 fn first_minute(line: LineNumber) -> List<Spectrum> {
   List.filled_by(600, tick => noise_at(line, tick))
@@ -28,10 +30,10 @@ fn capacity(ahead: [Spectrum], tone: Tone) -> Int {
 }
 
 // Plays as a careful person might: it looks four seconds ahead, and never dodges late.
-fn steer(edit call: Call, line: LineNumber) {
-  if call.near.wanted is not none { return }
-  ahead = List.filled_by(ticks_in_sight, tick => noise_at(line, call.ticks + 1 + tick))
-  if ahead[..round_trip_ticks].any(spectrum => spectrum.jams(call.near.tone)) { return }
+fn careful_move(call: Call, noise_in: fn(Int) -> Spectrum) -> Tone? {
+  if call.near.wanted is not none { return none }
+  ahead = List.filled_by(ticks_in_sight, tick => noise_in(1 + tick))
+  if ahead[..round_trip_ticks].any(spectrum => spectrum.jams(call.near.tone)) { return none }
 
   var best = call.near.tone, most = capacity(ahead, best)
   for width in Width.all {
@@ -41,7 +43,12 @@ fn steer(edit call: Call, line: LineNumber) {
     }
   }
 
-  call.ask_for(best)
+  best
+}
+
+fn steer(edit call: Call, line: LineNumber) {
+  move = careful_move(call, ticks => noise_at(line, call.ticks + ticks))
+  if move is some(tone) { call.ask_for(tone) }
 }
 
 type Player = idle | stubborn(Tone) | careful
@@ -76,4 +83,26 @@ test "careful steering is much faster than sitting on any one tone" {
       expect 3 * careful < 2 * sitting
     }
   }
+}
+
+test "careful steering wins a week, and no steering loses it" {
+  is_careful = each(true, false)
+  var week = Week.new(each(0, 42, 9999))
+  while week.standing() is :open {
+    var game = Game.dial(week)
+    while game.phase is :live {
+      if is_careful
+          and game.call.ticks % round_trip_ticks == 0
+          and careful_move(game.call, ticks => game.noise_in(ticks)) is some(tone) {
+        game.aim = tone
+        game.announce()
+      }
+
+      game.tick()
+    }
+
+    week = game.week() else panic("it's a single call")
+  }
+
+  expect week.standing() == if is_careful { :won } else { :lost }
 }
