@@ -77,5 +77,5 @@ While an earlier request is out, mine waits for the rest of that round trip, up 
 - Killing the program loses only the call in progress. Its fee stays paid, and its line stays used.
 - The save is read only when you press `w`. With two copies running, the last save stands, whole, with its own best week.
 - If the save can't be read or makes no sense, `w` says so, names it and leaves it untouched. There's no week until it's mended or removed, but single calls work.
-- A save makes no sense if it has an unknown field, a number out of range, or numbers that disagree, such as a credit that doesn't match its dials and times.
+- A save makes no sense if it isn't a plain file, is over a megabyte, or has an unknown field, a number out of range, or numbers that disagree, such as a credit that doesn't match its dials and times.
 - If saving fails, or there's no home folder, you're told until a save works, and can play on. Leaving between calls saves only if the last save failed, and says so if it fails again.

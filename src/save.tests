@@ -75,6 +75,16 @@ test "a save that can't be opened isn't taken for a missing one" {
   expect refusal().starts_with("{saved_at}: ")
 }
 
+test "a huge file, or something that isn't a file, is refused by name" {
+  if each(true, false) {
+    Fs.files[saved_at] = concat([sample, " ".repeat(1_000_000)])
+  } else {
+    io.make_folders(saved_at)
+  }
+
+  expect refusal().starts_with(saved_at)
+}
+
 test "a write that fails leaves the last save" {
   write(Week.new(0))
   Fs.free_bytes = 0
