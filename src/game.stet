@@ -78,6 +78,15 @@ pub fn Game.week(self) -> Week? {
   @dialed.map(week => week.after_call(@call.ticks, @call.far.received.size))
 }
 
+// Whenever a call ends short of delivery, the next one starts with just the text that it left.
+pub proof fn next_call_goes_on(game: Game, week: Week) {
+  require game.phase is not :delivered and week.standing() is :open
+  claim if game.week() == week {
+    Game.dial(week).call.far.received == game.call.far.received
+      and Game.dial(week).call.near.letter == game.call.near.letter
+  }
+}
+
 // The night that the call belongs to, even once its delivery has moved the week on.
 pub fn Game.night(self) -> Night? { @dialed?.tonight }
 
@@ -97,6 +106,9 @@ pub fn Game.noise_in(self, ticks: Int) -> Spectrum {
 pub fn Game.announce(edit self) {
   // What's announced is the player's aim, and only during a live call.
   claim @call.announced == old @call.announced + if @phase is :live { [old @aim] } else { [] }
+
+  // Announcing costs nothing.
+  claim @week() == old @week()
 
   if @phase is :live { @call.ask_for(@aim) }
 }
@@ -122,10 +134,14 @@ pub fn Game.tick(edit self) {
 }
 
 pub fn Game.pause(edit self) {
+  claim @call == old @call and @dialed == old @dialed
+
   if @phase is :live { @phase = :paused }
 }
 
 pub fn Game.resume(edit self) {
+  claim @call == old @call and @dialed == old @dialed
+
   if @phase is :undialed | :paused { @phase = :live }
 }
 
