@@ -15,11 +15,29 @@ It needs a window of at least 72 by 22.
 | Space or Enter | Announce the move. Do it before the noise reaches `┊` |
 | p | Pause |
 | q | Hang up, and then quit |
-| r, n | After a call, redial the same line or try the next one |
+| r, n | After a single call, redial the same line or try the next one |
+| w | On the title screen, open your week |
+| n | After a week's call, go back to the week's screen |
 
 Blue hiss `░` jams a wide tone, amber hum `▒` jams a medium one too, and red crackle `▓` jams them all. A modem that hears nothing for 2.5 seconds goes back to the meeting pitch, `♥`. Under a minute is a good time.
 
 `┊` is the deadline for a dodge, which takes 0.8 seconds. While an earlier request is out, a new one waits up to 0.8 seconds for it, so the marker moves out by that much when you aim elsewhere. It turns red and says "too late to announce" when your countdown is too short or the modems are split. You can still try.
+
+## A week of calls
+Press `w` on the title screen for five nights, Monday to Friday, with a letter each and one phone card. The card holds 7 minutes. Dialing costs 5 seconds, then the credit runs down with the call's clock, and at zero you're cut off. If you hang up, Mabel keeps what she has, and your next call goes on from there, on the next line.
+
+Deliver Friday's letter to win. Otherwise you've lost once you have 5 seconds or less between calls. Your best week is the win that left the most credit.
+
+From Tuesday, an aunt picks up the extension. For 4 seconds she's crackle on every pitch but a gap, which is at 2600 Hz and 1000 Hz by turns.
+
+| Night | She picks up every | Her gap fits |
+|-|-|-|
+| Tuesday | 20 seconds | a medium tone |
+| Wednesday | 15 seconds | a medium tone |
+| Thursday | 15 seconds | a narrow tone |
+| Friday | 10 seconds | a narrow tone |
+
+The week and your best are saved in `~/.stay-on-the-line/week.json`, at each new week, dial and call's end. `w` returns to that week, whatever `--line` says. Remove the file to start afresh. A single call saves nothing.
 
 ## What's proved
 For any noise and any moves:
@@ -39,10 +57,18 @@ From any state of a call:
 - If it does warn, a new move to any tone but your own or the meeting tone hasn't got you there by then, whatever the noise.
 - If no noise jams the tone that you're on, wherever that moves, and you announce nothing new, then within 6.4 seconds the modems are together, and more of the letter has arrived or all of it has.
 
-The proofs stop at the call. They take its noise as given, and count time in ticks. They share some numbers with the code, and those are only tested: which noise jams which width, how far a width reaches, and the lengths of a tick, a crossing and the silence. They cover the calls that return: indexes and arithmetic that the compiler can't prove safe are checked at run time.
+For any week:
+- The credit is 7 minutes, less 5 seconds for each dial and the nights' times, and is never below zero. Each dial is counted, and a call's clock is added to its own night. Pausing, announcing and hanging up cost nothing.
+- A call sends tonight's letter, so what Mabel has is an exact beginning of it. If it ends short of delivery, the next call starts with just the text that it left, and no call changes another night's progress.
+- You're cut off just when the credit is zero and the letter isn't complete. A single call is never cut off.
+- The week is won just when Friday's letter is delivered, and is otherwise lost just when it has 5 seconds or less. Only a win that beats your best replaces it, and such a win always does.
+- Each dial uses the next line. A new week keeps that line and your best.
+- The text that a week is saved as reads back as the same week, and `w` only writes a save after it has found none. Writing and finding the file, and saving at the right moments, are only tested.
+
+The proofs stop at the call and the week's rules. They take the noise as given, and count time in ticks. They share some numbers with the code, and those are only tested: which noise jams which width, how far a width reaches, which letter each night has, and the lengths of a tick, a crossing and the silence. They cover the calls that return: indexes and arithmetic that the compiler can't prove safe are checked at run time.
 
 ## What's only tested
-- The noise that strikes is the line's noise for that tick, and every column of the picture shows its own tick's. A path stops at the first noise that jams it, and its dots hide none that would jam a tone that you're on, aim at or have announced, or a signal that's crossing.
+- The noise that strikes is the line's noise for that tick, or the aunt's, and every column of the picture shows its own tick's. A path stops at the first noise that jams it, and its dots hide none that would jam a tone that you're on, aim at or have announced, or a signal that's crossing.
 - The marker moves out by just the wait. It's drawn where the proof has it, with the right color and caption, and the aim's dots and tag follow it.
 - Only Space and Enter announce a move.
 - How many letters each width carries.
@@ -50,6 +76,9 @@ The proofs stop at the call. They take its noise as given, and count time in tic
 - On the lines that were tried, the letter arrives even if nobody steers, and steering is much faster.
 - The status shows a split just when the tones differ and no answer is about to mend that. In a jam, it counts down just when you'd be moved.
 - The tags, the legend, the countdown that's shown, the newest text in the live panel, the other screens and keys, the clock, Mabel's answer, the random choice of a line, and the text and time that are shown when a call ends or you leave.
+- The aunt's times, her gap and her tag. On the lines that were tried, careful steering wins a week, and none loses it.
+- The week's screens and keys, and that they hand the week on from each call to the next. Drawn weeks, with quits and kills, are compared with a plain ledger, which is how "coming back changes nothing" is checked from end to end.
+- Saving after Ctrl-C, SIGTERM or a closed terminal, with two copies running, and on a slow or full disk. Refusing a damaged save.
 
 ## The code
-In src/, tone, noise and bands describe the line. protocol, near and far are the modems, and call joins them and has most of the claims. deadline places the marker, and decides when it warns. dodge and recovery hold the proofs about dodging and meeting again, and the game doesn't run them. game adds the player. view, scope, link and report draw it.
+In src/, tone, noise and bands describe the line. protocol, near and far are the modems, and call joins them and has most of the claims. deadline places the marker, and decides when it warns. dodge and recovery hold the proofs about dodging and meeting again, and the game doesn't run them. game adds the player. letters, night and aunt describe the five nights, week has the card and the week's rules, and save keeps it in a file. app joins a week's calls, and decides when to save. view, week_view, scope, link and report draw it.
