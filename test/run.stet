@@ -80,6 +80,7 @@ fn close_the_terminal_in_a_weeks_call() {
   next_terminal.add("w".bytes)
   wait_for(next_terminal, edit screen, " {letters} of 575 letters   {time}")
   wait_for(next_terminal, edit screen, "Credit {credit}")
+  _ = take next_child
 }
 
 fn main() {
