@@ -1,7 +1,9 @@
 # Notes
 
 ## Open questions about the spec
-None.
+- Should an ending scroll? A letter of your own may not fit, but the keys are to stay the same. For now the ending shows the text's end, and q prints all of it.
+- Should a byte-order mark be dropped from your letter? Every code point counts, so for now it's sent, as one unseen letter.
+- May `--letter` name the week's save? A week would then either change your file or go unsaved, against rule 13 or 14. For now it's refused.
 
 ## Rules that must always hold
 1. What has arrived is always an exact beginning of my letter. Nothing is doubled, skipped or taken back.
@@ -16,6 +18,8 @@ None.
 10. Across hang-ups and quits, what Mabel has is an exact beginning of tonight's letter, with nothing doubled, skipped or taken back.
 11. My credit is always 7 minutes, less 5 seconds for each dial and the time of the week's calls. It's never below zero.
 12. Quitting between calls and coming back changes nothing in my week.
+13. With `--letter`, every single call sends my letter as it was when the program started, and my file is never changed.
+14. The week keeps its own five letters. It and its save are the same with or without `--letter`.
 
 ### What "in time" means
 A request has a round trip of 0.8 seconds from when it goes out, which is as soon as I announce it unless an earlier one is still out. It's in time just when all of these hold:
@@ -52,6 +56,16 @@ While an earlier request is out, mine waits for the rest of that round trip, up 
 - Every line is quiet for its first 3.5 seconds.
 - The best time on a line lasts only while you keep redialing it. A single call saves nothing.
 - Leaving by q, Ctrl-C or SIGTERM prints the latest call's text and time. Ctrl-C exits with 130.
+
+### A letter of your own
+- `--letter FILE` is read once, at the start, as UTF-8. CR LF becomes a line break, a tab becomes a space, and spaces and line breaks at the very end are dropped. Other blanks, such as a no-break space, stay.
+- What's left has 1 to 2,000 letters. Each code point is one, and so is a line break.
+- The title screen gives its count and none of its text, even after `w` has found a bad save. After a call, r and n both send it again.
+- A file that's refused gets one line on standard error, which names it and says why, and exit status 1. The game doesn't open.
+- It's refused if it can't be read, isn't a plain file or a link to one, is over 1,000,000 bytes, isn't UTF-8 or is the week's save, or if the letter is empty, too long or has another control character.
+- The control characters are U+0000 to U+001F and U+007F to U+009F. A CR with no LF after it is one, even at the very end.
+- On the wire, a line break shows as `↵`.
+- If an ending has no room for all that arrived, it shows the end of it, and says how to read it all. Mabel's answer and your best time stay in view.
 
 ### The week
 - `w` on the title screen opens the saved week, whatever `--line` says. With no save, it starts one on the title screen's line.
