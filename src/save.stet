@@ -2,10 +2,8 @@
 import io
 import json
 import settings
+import ./plain_file
 import ./week { Week }
-
-// A real save has under 200 bytes.
-const max_save_bytes = 1_000_000
 
 // Why the save couldn't be read or written, in words for the player.
 pub data Problem { message: Text }
@@ -27,17 +25,10 @@ fn encode(week: Week) -> Text {
 // This tests Week's claims, so it refuses numbers that disagree.
 fn decode(saved: [u8]) -> Week { json.decode_saved<Week>(saved) }
 
-// Reading a pipe or a huge file would freeze the screen.
-fn contents(file: Path) -> List<u8>? {
-  stat = try io.stat(file)
-  if stat.kind is not :file { fail io.error(file, :not_file) }
-  io.read(file, max_bytes: max_save_bytes)
-}
-
 // Returns none if no week has been saved.
 pub fn read() -> Week? fails Problem {
   file = week_file(try folder())
-  saved = try (contents(file) catch e { fail Problem { message: e.unquoted() } })
+  saved = try (plain_file.read(file) catch e { fail Problem { message: e.unquoted() } })
   decode(saved) catch _ {
     fail Problem { message: "{file.display()}: it's damaged, or makes no sense" }
   }

@@ -1,0 +1,45 @@
+// Reads a letter that the player has written.
+import io
+import ./plain_file
+
+const max_letters = 2000
+
+pub type Letter = List<Char> where 1 <= it.size <= max_letters
+
+// Why a file was refused, in words for the player. They give away none of the letter.
+pub data Refusal { reason: Text }
+
+fn is_control(char: Char) -> Bool { Int(char) is 0..=0x1f | 0x7f..=0x9f }
+
+fn parse(contents: [u8]) -> Letter fails Refusal {
+  written = contents.utf8() else fail Refusal { reason: "it isn't UTF-8" }
+  text = written.replace("\r\n", "\n").replace("\t", " ")
+  letter = text.trim_end_chars(ascii_set(" \n")).char_list()
+  if letter.first_where(char => char != '\n' and is_control(char)) is some(control) {
+    code = Int(control).hex(4).upper_ascii()
+    fail Refusal { reason: "the letter has a control character, U+{code}" }
+  }
+
+  if letter.is_empty() { fail Refusal { reason: "the letter is empty" } }
+  if letter.size > max_letters {
+    fail Refusal {
+      reason: "the letter is too long: it has {letter.size} letters, and may have {max_letters}",
+    }
+  }
+
+  letter
+}
+
+pub fn read(file: Path) -> Letter fails Refusal {
+  contents = plain_file.read(file) catch e {
+    reason: Text = match e.reason {
+      :not_file => "it isn't a plain file"
+      :too_large => "it's over a megabyte"
+      else => "it can't be read: {e.reason}"
+    }
+
+    fail Refusal { reason }
+  }
+
+  parse(contents else fail Refusal { reason: "there's no such file" })
+}
