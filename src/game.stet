@@ -1,9 +1,10 @@
 // One call as the player meets it. This module knows nothing about the screen.
-import ./bands { LineNumber, noise_at }
+import ./bands { LineNumber, line_after, noise_at }
 import ./call { Call }
 import ./letters { letter_for }
 import ./night { Night }
 import ./noise { Spectrum }
+import ./own_letter { Letter }
 import ./tone { Tone, meeting_tone }
 import ./week { Week }
 
@@ -19,6 +20,8 @@ pub type Game {
   pub readonly time_to_beat: Duration? = none,
   // The week as it stood once this call had been paid for, or none for a single call.
   pub readonly dialed: Week? = none,
+  // The player's own letter, if this call and those after it send that in place of the line's.
+  pub readonly own_letter: Letter? = none,
 }
   // The letter is said to be delivered just when all of it has arrived.
   claim (@phase is :delivered) == (@call.far.received == @call.near.letter)
@@ -39,15 +42,23 @@ pub type Game {
     @phase is not :cut_off
   }
 
-pub fn Game.new(line: LineNumber) -> Game {
-  claim result.call.announced.is_empty()
+  // Only a single call has the player's own letter, and it sends just that from start to end.
+  claim if @own_letter is some(letter) { @call.near.letter == letter and @dialed is none }
+  claim every method { @own_letter == old @own_letter }
 
-  Game { line, call: Call.new(letter_for(line)) }
+pub fn Game.new(line: LineNumber, take letter: Letter? = none) -> Game {
+  claim result.call.announced.is_empty()
+  claim result.own_letter == old letter
+  claim if old letter is none { result.call.near.letter == letter_for(line) }
+
+  Game { line, call: Call.new(letter else letter_for(line)), own_letter: letter }
 }
 
 // The first call waits for the player to read the instructions.
-pub fn Game.undialed(line: LineNumber) -> Game {
-  var game = Game.new(line)
+pub fn Game.undialed(line: LineNumber, letter: Letter? = none) -> Game {
+  claim result.own_letter == letter
+
+  var game = Game.new(line, letter)
   game.phase = :undialed
   game
 }
@@ -156,13 +167,21 @@ pub fn Game.hang_up(edit self) {
 
 // Returns a new call on the same line, which has the same noise.
 pub fn Game.redialed(self) -> Game {
-  var game = Game.new(@line)
+  claim result.own_letter == @own_letter
+
+  var game = Game.new(@line, copy @own_letter)
   game.time_to_beat = @time_to_beat
   if @phase is :delivered {
     game.time_to_beat = min(@call.time(), @time_to_beat else @call.time())
   }
 
   game
+}
+
+pub fn Game.on_next_line(self) -> Game {
+  claim result.own_letter == @own_letter
+
+  Game.new(line_after(@line), copy @own_letter)
 }
 
 pub fn Game.received_text(self) -> Text { Text.from_chars(@call.far.received) }

@@ -203,3 +203,32 @@ test "a single call has no card and no aunt" (line: LineNumber, ticks: u16) {
   game = Game.new(line)
   expect game.week() is none and game.noise_in(ticks) == noise_at(line, ticks)
 }
+
+test "my own letter is sent again on the same line, and on the next" {
+  var game = Game.new(9999, "Be mine.\nW.".char_list())
+  game.finish()
+  game = game.redialed()
+  game.finish()
+  expect game.received_text() == "Be mine.\nW." and game.time_to_beat == game.call.time()
+
+  game = game.on_next_line()
+  game.finish()
+  expect game.received_text() == "Be mine.\nW." and game.line == 0 and game.time_to_beat is none
+}
+
+test "a letter of one x is delivered at 1.2 on line 0" {
+  var game = Game.new(0, "x".char_list())
+  game.finish()
+  expect game.phase == :delivered and game.call.time() == 1.2s and game.received_text() == "x"
+}
+
+test "my own letter fares just as the line's does, if it's as long" (line: LineNumber, aim: Tone) {
+  var usual = Game.new(line), mine = Game.new(line, "♥".repeat(letter_for(line).size).char_list())
+  announce_at(edit usual, 0s, aim)
+  announce_at(edit mine, 0s, aim)
+  for _ in 0..200 {
+    usual.tick()
+    mine.tick()
+    expect mine.call.far.received.size == usual.call.far.received.size
+  }
+}

@@ -2,7 +2,6 @@
 import extra/term_ui as ui
 import extra/tui { Key, Run }
 import ./app { App }
-import ./bands { line_after }
 import ./game { Game }
 import ./link
 import ./noise { Noise }
@@ -142,7 +141,7 @@ fn ending_screen(edit app: App) {
 
   if app.game.dialed is none {
     if ui.is_pressed(:char('r')) { app.game = app.game.redialed() }
-    if ui.is_pressed(:char('n')) { app.game = Game.new(line_after(app.game.line)) }
+    if ui.is_pressed(:char('n')) { app.game = app.game.on_next_line() }
   } else if ui.is_pressed(:char('n')) {
     app.back_to_week()
   }

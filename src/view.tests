@@ -1,6 +1,7 @@
 // A Session runs the view with no terminal.
 import io
 import system { FakeDisk }
+import ./bands
 import ./game { delivered_in }
 import ./night { Night }
 import ./save { env_with_home, saved_at }
