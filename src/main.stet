@@ -1,23 +1,26 @@
-// stay-on-the-line [--line NUMBER]
+// stay-on-the-line [--line NUMBER] [--letter FILE]
 //
 // Plays the game on the terminal until the player quits.
 import cli
 import io
 import screen_io { ScreenIo }
+import system
 import terminal
 import extra/term_ui as ui
 import ./app { App }
 import ./bands { LineNumber, line_count }
 import ./game { Game }
+import ./own_letter { Letter }
 import ./report
 import ./view
 
 // Steer a modem's tone around the noise, and get a love letter down a terrible line.
 data Options {
   line: LineNumber?,  // which line to dial. A line always has the same noise
+  letter: cli.File?,  // send your own letter in single calls: UTF-8 text of 1 to 2,000 letters
 }
 
-Options is cli.Cli { line as "--line NUMBER" }
+Options is cli.Cli { line as "--line NUMBER", letter as "--letter FILE" }
 
 // How long the program has to finish after a signal such as SIGTERM.
 const time_to_stop = 5s
@@ -41,7 +44,15 @@ fn run_on_screen(edit app: App) -> ui.Ending {
 
 fn main() -> u8 {
   options = cli.read<Options>("stay-on-the-line") catch e { return cli.report(e) }
-  var app = App.new(Game.undialed(options.line else Random.below(line_count)))
+  var letter: Letter? = none
+  if options.letter is some(file) {
+    letter = own_letter.read(file.path()) catch refusal {
+      message = system.unquoted_line("{file.path().display()}: {refusal.reason}")
+      return io.report(1, "stay-on-the-line: {message}")
+    }
+  }
+
+  var app = App.new(Game.undialed(options.line else Random.below(line_count), letter))
   ending = run_on_screen(edit app) catch e {
     return io.report(1, "stay-on-the-line: can't use the terminal: {e}")
   }

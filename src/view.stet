@@ -70,6 +70,10 @@ fn title_screen(edit app: App) {
     }
 
     legend()
+    if app.game.own_letter is some(letter) {
+      count = letter.size.with_noun("letter")
+      ui.text("Your own letter will be sent. It has {count}.", style: strong, align: :center)
+    }
   })
 
   ui.spacer()

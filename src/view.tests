@@ -519,3 +519,14 @@ test "through any calls, quits and kills, the week agrees with a ledger" (
     }
   }
 }
+
+test "the title screen counts my own letter, shows none of it, and still fits" {
+  (size, count) = each((1, "1 letter"), (2000, "2,000 letters"))
+  Fs.files[saved_at] = []
+  var player = Player.new((min_columns, min_rows))
+  player.app.game = Game.undialed(0, "é".repeat(size).char_list())
+  (keys, last_words) = each(("", "the meeting pitch, ♥."), ("w", "and press w again."))
+  player.press(keys)
+  expect player.shows("Your own letter will be sent. It has {count}.") and not player.shows("é")
+  expect player.shows(last_words) and player.shows("q quit") and not player.shows("…")
+}
