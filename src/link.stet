@@ -19,7 +19,7 @@ fn sliding(pattern: Str, ticks: Size, size: Size) -> Text {
 fn message_text(message: Message, ticks: Size) -> Text {
   match message {
     :screech => sliding(screech, ticks, 20)
-    :text(_, letters) => Text.from_chars(letters)
+    :text(_, letters) => Text.from_chars(letters).replace("\n", "↵")
     :request(tone) => "{tone}?"
   }
 }
@@ -55,7 +55,7 @@ pub fn draw_wire(edit frame: Frame, call: Call) {
 // Step 0 is the near end of the wire, and the last step of a crossing is the far end.
 fn put_on_wire(edit frame: Frame, length: Size, step: Int, arrow: Str, run: Run) {
   text = "{arrow} {run.text} {arrow}"
-  column = name_columns + (length - text.char_count()) * step / (crossing_ticks - 1)
+  column = name_columns + (length - tui.display_width(text)) * step / (crossing_ticks - 1)
   frame.put(column, 0, text, run.style)
 }
 

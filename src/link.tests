@@ -33,6 +33,19 @@ test "a piece crosses the wire, and its reply comes back" {
   expect wire(call) == "you « #~^*# «─────────────── Mabel"
 }
 
+test "a piece with line breaks, wide letters or accents goes from one end of the wire to the other" {
+  (piece, shown, free_columns) = each(
+    ("a\n\nb", "a↵↵b", 16),
+    ("愛してる", "愛してる", 12),
+    ("e\u{300}e\u{301}", "e\u{300}e\u{301}", 18),
+  )
+  var call = Call.new(piece.char_list())
+  call.run_for(round_trip_ticks, quiet)
+  expect wire(call) == "you » {shown} »{"─".repeat(free_columns)} Mabel"
+  call.run_for(3, quiet)
+  expect wire(call) == "you {"─".repeat(free_columns)}» {shown} » Mabel"
+}
+
 test "the status follows a good move, which is never called a split" {
   var call = Call.new("Dearest Mabel, it is past midnight".char_list())
   expect status(call, meeting_tone).text == "Screeching for Mabel on 1800 Hz..."
