@@ -140,7 +140,11 @@ fn call_screen(edit app: App) {
 // No key that's used to steer does anything here, since the call may end in the middle of a dodge.
 fn ending_screen(edit app: App) {
   ui.with_size((columns, rows) => {
-    if has_room(columns, rows) { full_ending(app.game) } else { short_ending(app.game) }
+    if has_room(columns, rows) {
+      full_ending(app.game, columns, rows)
+    } else {
+      short_ending(app.game)
+    }
   })
 
   if app.game.dialed is none {
@@ -153,15 +157,12 @@ fn ending_screen(edit app: App) {
   if ui.is_pressed(:char('q')) { ui.quit() }
 }
 
-fn full_ending(game: Game) {
+fn full_ending(game: Game, columns: Size, rows: Size) {
   header(game)
   ui.column(height: :fill, gap: 1, padding: (1, 1), () => {
     ui.label(report.outcome(game), style: strong, align: :center)
-    ui.panel("What Mabel received", padding: (1, 0), border_style: far_style, () => {
-      ui.text(game.received_text())
-    })
-
-    ui.text("Mabel: \"{report.answer(game)}\"", style: far_style, align: :center)
+    if ending_fits(game, columns, rows) { whole_text(game) } else { end_of_text(game) }
+    ui.text(spoken_answer(game), style: far_style, align: :center)
     if report.comparison(game) is some(comparison) { ui.label(comparison, align: :center) }
   })
 
@@ -170,6 +171,40 @@ fn full_ending(game: Game) {
   } else {
     key_help([("n", "back to the week"), ("q", "quit")])
   }
+}
+
+fn spoken_answer(game: Game) -> Text { "Mabel: \"{report.answer(game)}\"" }
+
+// Whether `full_ending` has room for all that arrived. The player's own letter may be too long.
+fn ending_fits(game: Game, columns: Size, rows: Size) -> Bool {
+  // The header, the outcome, the panel's two borders, the keys and four blank rows.
+  fixed_rows = 9
+  comparison_rows = if report.comparison(game) is none { 0 } else { 2 }
+
+  // Each side has a margin, and the panel adds a border and padding.
+  answer_rows = row_count(spoken_answer(game), columns - 2)
+  text_rows = row_count(game.received_text(), columns - 6)
+  fixed_rows + comparison_rows + answer_rows + text_rows <= rows
+}
+
+fn row_count(text: Str, columns: Size) -> Size { tui.wrap([Run { text }], columns).size }
+
+fn whole_text(game: Game) {
+  ui.panel("What Mabel received", padding: (1, 0), border_style: far_style, () => {
+    ui.text(game.received_text())
+  })
+}
+
+// The last piece ends the call as it arrives, so the end is the part that nobody has read yet.
+fn end_of_text(game: Game) {
+  ui.column(() => {
+    title = "The end of what Mabel received"
+    ui.panel(title, height: :fill, padding: (1, 0), border_style: far_style, () => {
+      last_rows([Run { text: game.received_text() }])
+    })
+
+    ui.label("To read it all, enlarge the window, or press q to quit and print it.", align: :center)
+  })
 }
 
 fn short_ending(game: Game) {
@@ -217,14 +252,17 @@ fn legend() {
   )
 }
 
-// Shows as much of the end of the received text as there's room for.
 fn letter_so_far(game: Game) {
   ui.panel("What Mabel has received", height: :fill, padding: (1, 0), border_style: faint, () => {
-    ui.canvas((edit frame) => {
-      runs = [Run { text: game.received_text() }, Run { text: "▌", style: far_style }]
-      rows = tui.wrap(runs, frame.columns)
-      for index, row in rows.last_items(frame.rows) { frame.put_row(0, index, row) }
-    })
+    last_rows([Run { text: game.received_text() }, Run { text: "▌", style: far_style }])
+  })
+}
+
+// Shows as much of the end of a text as there's room for.
+fn last_rows(runs: [Run]) {
+  ui.canvas((edit frame) => {
+    rows = tui.wrap(runs, frame.columns)
+    for index, row in rows.last_items(frame.rows) { frame.put_row(0, index, row) }
   })
 }
 

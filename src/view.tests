@@ -530,3 +530,87 @@ test "the title screen counts my own letter, shows none of it, and still fits" {
   expect player.shows("Your own letter will be sent. It has {count}.") and not player.shows("é")
   expect player.shows(last_words) and player.shows("q quit") and not player.shows("…")
 }
+
+fn Player.finish_call(edit self) {
+  while @app.game.phase is :live { @app.game.tick() }
+}
+
+test "the live panel keeps my line breaks, and its cursor follows the last one" {
+  var player = Player.new()
+  player.app.game = Game.new(0, "a\nb\nc".char_list())
+  player.wait(12)
+  expect live_panel(player.screen()) == ["a", "b", "▌"]
+}
+
+test "an ending shows all of my letter if it just fits, and otherwise its end and how to read it" {
+  // A best time takes two rows.
+  (is_redial, room) = each((false, 12), (true, 10))
+  count = each(room, room + 1)
+  lines = List.filled_by(count, index => "{index}".pad_end(66, 'x'))
+  var player = Player.new((min_columns, min_rows))
+  player.app.game = Game.new(0, lines.join("\n").char_list())
+  player.finish_call()
+  if is_redial {
+    player.press("r")
+    player.finish_call()
+  }
+
+  if count > room {
+    expect panel_words(player.screen()) == lines.last_items(room - 1).join(" ")
+    expect player.shows("To read it all, enlarge the window, or press q to quit and print it.")
+    player.resize((min_columns, min_rows + 1))
+  }
+
+  expect panel_words(player.screen()) == lines.join(" ") and not player.shows("To read it all")
+}
+
+table Fragment | text: Str {
+  word         | "dear "
+  line_break   | "\n"
+  verse        | "Roses are red,\nACK\n\n"
+  wide         | "愛してる💌"
+  accent       | "e\u{300}"
+  unbroken     | "xoxoxoxoxoxoxoxoxoxoxoxoxoxoxoxoxoxoxoxoxoxoxoxoxoxoxoxoxoxoxoxoxox"
+}
+
+// 29 of the longest fragment, and a signature, are just within 2,000 letters.
+type Fragments = List<Fragment> where it.size <= 29
+type Spare = Int where 0 <= it <= 10
+
+test "the ending of any letter has its time and answer, and hides no text without saying so" (
+  fragments: Fragments,
+  spare: (Spare, Spare),
+  ticks: u8?,
+  is_redial: Bool,
+) {
+  letter = fragments.map(fragment => fragment.text).join("") + "W."
+  var player = Player.new((min_columns + spare.0, min_rows + spare.1))
+  player.app.game = Game.new(0, letter.char_list())
+  if is_redial {
+    player.finish_call()
+    player.app.game = player.app.game.redialed()
+  }
+
+  while player.app.game.phase is :live and player.app.game.call.ticks != ticks.map(n => Int(n)) {
+    player.app.game.tick()
+  }
+
+  player.app.game.hang_up()
+  game = player.app.game
+  expect player.shows(report.outcome(game)) and player.shows(report.answer(game))
+  expect player.shows("best on this line") == is_redial and not player.shows("…")
+
+  shown = panel_words(player.screen()).replace(" ", "")
+  arrived = game.received_text().words().list().join("")
+  expect arrived.ends_with(shown) and (shown == arrived or player.shows("To read it all"))
+}
+
+test "a hang-up just after a line break hides no text without saying so" {
+  count = each(10..=14)
+  var player = Player.new((min_columns, min_rows))
+  player.app.game = Game.new(0, "{"ACK\n".repeat(20)}W.".char_list())
+  while player.app.game.call.far.received.size < 4 * count { player.app.game.tick() }
+  player.press("q")
+  expect (player.screen().count("ACK") == count) != player.shows("To read it all")
+  expect not player.shows("…")
+}
