@@ -1,6 +1,7 @@
 // Reads a letter that the player has written.
 import io
 import ./plain_file
+import ./save
 
 const max_letters = 2000
 
@@ -31,6 +32,10 @@ fn parse(contents: [u8]) -> Letter fails Refusal {
 }
 
 pub fn read(file: Path) -> Letter fails Refusal {
+  if save.is_at(file) {
+    fail Refusal { reason: "it's the week's save, which the game changes" }
+  }
+
   contents = plain_file.read(file) catch e {
     reason: Text = match e.reason {
       :not_file => "it isn't a plain file"

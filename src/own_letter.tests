@@ -1,8 +1,9 @@
 import io
 import system { FakeDisk }
 import unicode
+import ./save { env_with_home, saved_at }
 
-with Fs, Disk, FileInfo, FileControl = FakeDisk.new()
+with Env = env_with_home(), Fs, Disk, FileInfo, FileControl = FakeDisk.new()
 
 // The letter in mine.txt, or why it's refused.
 fn verdict() -> Text {
@@ -72,6 +73,22 @@ test "a missing file and a folder are refused" {
 test "a file that can't be opened is refused" {
   Fs.denied = ["mine.txt"]
   expect verdict_on("x") == "refused: it can't be read: access is denied"
+}
+
+test "the week's save is refused, however it's spelled, but a copy of it isn't" {
+  Fs.files[saved_at] = ['x']
+  file: Path = each(
+    "/home/walter/.stay-on-the-line/week.json",
+    "../home/walter/../walter/.stay-on-the-line/week.json",
+  )
+  expect read(file) fails Refusal { reason: "it's the week's save, which the game changes" }
+  expect verdict_on("x") == "x"
+}
+
+test "a letter is read with no home folder, or with a save that's out of reach" {
+  Fs.files[saved_at] = []
+  if each(true, false) { Env.vars.clear() } else { Fs.denied = [saved_at] }
+  expect verdict_on("x") == "x"
 }
 
 // What a player may type, and what it's sent as.

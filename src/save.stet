@@ -15,6 +15,12 @@ fn folder() -> Path? {
 
 fn week_file(place: Path) -> Path { "{place}/week.json" }
 
+// Whether this file is the save, by any name. A save that can't be looked up doesn't count, since
+// `read` would refuse it, and so it wouldn't be replaced.
+pub fn is_at(file: Path) -> Bool {
+  (folder() is some(place) and io.is_same_file(file, week_file(place))) catch _ { false }
+}
+
 fn encode(week: Week) -> Text {
   // Any week reads back as it was.
   claim (decode(result) == week) catch _ { false }
