@@ -12,6 +12,7 @@ import ./bands { LineNumber, line_count }
 import ./game { Game }
 import ./own_letter { Letter }
 import ./report
+import ./save
 import ./view
 
 // Steer a modem's tone around the noise, and get a love letter down a terrible line.
@@ -43,6 +44,20 @@ fn run_on_screen(edit app: App) -> ui.Ending {
 }
 
 fn main() -> u8 {
+  // The player's letter is read at most once, and the game opens with just what was read.
+  claim own_letter.read.calls.size <= 1
+  claim before own_letter.read(_) { run_on_screen never called }
+  claim before run_on_screen(opened) {
+    if opened.game.own_letter is some(sent) {
+      any own_letter.read(_) returned letter { letter == sent }
+    } else {
+      own_letter.read never called
+    }
+  }
+
+  // Nothing but saving the week changes a file.
+  claim never uses files except [files.read, save.write]
+
   options = cli.read<Options>("stay-on-the-line") catch e { return cli.report(e) }
   var letter: Letter? = none
   if options.letter is some(file) {
