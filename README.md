@@ -3,8 +3,9 @@
 A game for the terminal. You are Walter, a modem, sending a love letter to Mabel down a terrible telephone line. Bands of noise scroll toward your tone, and every dodge has to be requested and acknowledged on the tone that's about to fail. Dodge late, and she may move without you. The call ends with the text that arrived and the time that it took.
 
     stet build
-    tmp/main              # dials a random line
-    tmp/main --line 42    # a line, from 0 to 9999, always has the same noise and letter
+    tmp/main                      # dials a random line
+    tmp/main --line 42            # a line, from 0 to 9999, always has the same noise and letter
+    tmp/main --letter mine.txt    # sends your own letter in place of the line's
 
 It needs a window of at least 72 by 22.
 
@@ -22,6 +23,15 @@ It needs a window of at least 72 by 22.
 Blue hiss `░` jams a wide tone, amber hum `▒` jams a medium one too, and red crackle `▓` jams them all. A modem that hears nothing for 2.5 seconds goes back to the meeting pitch, `♥`. Under a minute is a good time.
 
 `┊` is the deadline for a dodge, which takes 0.8 seconds. While an earlier request is out, a new one waits up to 0.8 seconds for it, so the marker moves out by that much when you aim elsewhere. It turns red and says "too late to announce" when your countdown is too short or the modems are split. You can still try.
+
+## A letter of your own
+Write a letter, start the game with `--letter FILE`, and hand the keyboard to the person that it's for. The title screen says how many letters it has, and shows none of it. Every single call sends it, on any line, and after r and n too. The week keeps its own five letters.
+
+The file is UTF-8. It's read once, at the start, and never changed. CR LF becomes a line break, a tab becomes a space, and spaces and line breaks at the very end are dropped. What's left may have 1 to 2,000 letters, where each Unicode code point or line break counts as one.
+
+A file is refused if it can't be read, isn't a plain file, is over a megabyte, isn't UTF-8 or is the week's save, or if the letter is empty, is too long or has any other control character. Then the game doesn't open, one line on standard error says why, and the exit status is 1.
+
+A taller window shows more lines of the letter as it arrives. If the ending has no room for it all, it shows the end, and q prints the whole text.
 
 ## A week of calls
 Press `w` on the title screen for five nights, Monday to Friday, with a letter each and one phone card. The card holds 7 minutes. Dialing costs 5 seconds, then the credit runs down with the call's clock, and at zero you're cut off. If you hang up, Mabel keeps what she has, and your next call goes on from there, on the next line.
@@ -65,7 +75,11 @@ For any week:
 - Each dial uses the next line. A new week keeps that line and your best.
 - The text that a week is saved as reads back as the same week, and `w` only writes a save after it has found none. Writing and finding the file, and saving at the right moments, are only tested.
 
-The proofs stop at the call and the week's rules. They take the noise as given, and count time in ticks. They share some numbers with the code, and those are only tested: which noise jams which width, how far a width reaches, which letter each night has, and the lengths of a tick, a crossing and the silence. They cover the calls that return: indexes and arithmetic that the compiler can't prove safe are checked at run time.
+For a letter of your own:
+- It's read at most once, before the game opens, and the first call has just that letter. So does the call that follows one with it, on the same line or the next. A week's call never has it. That r and n start those calls, and how the file's bytes become the letter, are only tested.
+- Nothing but saving the week changes a file. That the save itself is refused as your letter is only tested.
+
+The proofs stop at those rules. They take the noise as given, and count time in ticks. They share some numbers with the code, and those are only tested: which noise jams which width, how far a width reaches, which letter each night has, and the lengths of a tick, a crossing and the silence. They cover the calls that return: indexes and arithmetic that the compiler can't prove safe are checked at run time.
 
 ## What's only tested
 - The noise that strikes is the line's noise for that tick, or the aunt's, and every column of the picture shows its own tick's. A path stops at the first noise that jams it, and its dots hide none that would jam a tone that you're on, aim at or have announced, or a signal that's crossing.
@@ -79,6 +93,7 @@ The proofs stop at the call and the week's rules. They take the noise as given, 
 - The aunt's times, her gap and her tag. On the lines that were tried, careful steering wins a week, and none loses it.
 - The week's screens and keys, and that they hand the week on from each call to the next. Drawn weeks, with quits and kills, are compared with a plain ledger, which is how "coming back changes nothing" is checked from end to end.
 - Saving after Ctrl-C, SIGTERM or a closed terminal, with two copies running, and on a slow or full disk. Refusing a damaged save.
+- Which files `--letter` refuses, and what it says. Your letter on the title screen, the wire and the ending. That a week's save is the same with or without it.
 
 ## The code
-In src/, tone, noise and bands describe the line. protocol, near and far are the modems, and call joins them and has most of the claims. deadline places the marker, and decides when it warns. dodge and recovery hold the proofs about dodging and meeting again, and the game doesn't run them. game adds the player. letters, night and aunt describe the five nights, week has the card and the week's rules, and save keeps it in a file. app joins a week's calls, and decides when to save. view, week_view, scope, link and report draw it.
+In src/, tone, noise and bands describe the line. protocol, near and far are the modems, and call joins them and has most of the claims. deadline places the marker, and decides when it warns. dodge and recovery hold the proofs about dodging and meeting again, and the game doesn't run them. game adds the player. letters, night and aunt describe the five nights, week has the card and the week's rules, and save keeps it in a file. own_letter reads your letter, and both it and save read through plain_file. app joins a week's calls, and decides when to save. view, week_view, scope, link and report draw it.
