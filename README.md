@@ -50,36 +50,45 @@ From Tuesday, an aunt picks up the extension. For 4 seconds she's crackle on eve
 The week and your best are saved in `~/.stay-on-the-line/week.json`, at each new week, dial and call's end. `w` returns to that week, whatever `--line` says. Remove the file to start afresh. A single call saves nothing.
 
 ## What's proved
+A tone is a pitch and a width, and the meeting tone is the narrow one at `♥`. The modems are *together* when they're on the same tone. Time passes in ticks of 0.1 seconds. A signal takes four ticks to cross the line, so a request and its answer take 0.8 seconds, a *round trip*. A signal *gets through* if it arrives ungarbled, on the tone that the listener is on. Your *countdown* is the time until silence sends you back to the meeting tone.
+
 For any noise and any moves:
 - What Mabel has received is an exact beginning of the letter. Retries double nothing, nothing is taken back, and she keeps just the pieces that get through.
 - A call counts as delivered just when she has the whole letter.
-- Her tone changes when a request gets through, to the tone that it asks for. After 25 ticks of silence in a row, which are 2.5 seconds, she's on the meeting tone. Nothing else moves her.
+- When a request gets through, she moves to the tone that it asks for. After 2.5 seconds of silence, she's on the meeting tone. Nothing else moves her.
 - The same goes for your tone, with her acknowledgement in place of the request.
-- Every request is for a move that you announced, and was your latest when it went out. Every acknowledgement answers the last request that she heard. So each modem is always on the meeting tone, or on one that you announced and she heard.
-- No announcement is ignored. Until you announce another, or your countdown takes you off another tone and back to the meeting tone, your modem either still wants that tone, or is on it with no request or acknowledgement crossing for any other.
-- A signal sets out unspoiled. Noise that jams its tone on any of the four ticks of its crossing garbles it, and nothing else does. It "gets through" if it ends its crossing ungarbled, on the tone that the listener is on. A request may talk over a message of yours, which is then lost.
+- Every request is for your latest announcement when it goes out, and every acknowledgement answers the last request that she heard. So each modem is always on the meeting tone, or on one that you announced and she heard.
+- No announcement is ignored. Your modem goes on wanting that tone until it's there, with no signal crossing that could move either of you elsewhere. Only a later announcement undoes that, or your countdown taking you off another tone.
+- A signal is garbled if noise jams its tone at any tick of its crossing, and only then. A request may also talk over a message of yours, which is then lost.
 
-From any state of a call:
-- A request is acknowledged by the end of its round trip if it's in time, as NOTES.md defines that, and only then.
-- With no earlier request out, a dodge works in 0.8 seconds if the modems are together, your tone stays clear that long, and your countdown is at 0.8 seconds or more.
-- Behind an earlier request, one for a different tone goes out when that round trip ends, unless your countdown takes you off another tone first. It works if the earlier one is in time, your countdown covers the wait, and the tone that the earlier one asked for is clear for the next 0.8 seconds. If the earlier one has been garbled on its way out, the modems are together and no acknowledgement is crossing, it works if your own tone is clear then, and your countdown covers both the wait and those 0.8 seconds.
-- If the marker gives no warning, and no noise up to it jams your tone or the one that's being asked for, a new move has both modems on its tone by then. That covers take-backs, but not repeating the move that's outstanding, or announcing your own tone with nothing to take back. The marker is 0.8 to 1.6 seconds ahead.
-- If it does warn, a new move to any tone but your own or the meeting tone hasn't got you there by then, whatever the noise.
-- If no noise jams the tone that you're on, wherever that moves, and you announce nothing new, then within 6.4 seconds the modems are together, and more of the letter has arrived or all of it has.
+For a dodge, at any point in a call:
+- A request is acknowledged within its round trip if it's in time, as NOTES.md defines that, and only then.
+- With no earlier request out, a dodge works in 0.8 seconds if the modems are together, your tone stays clear that long, and your countdown lasts that long.
+- With an earlier request out, one for a different tone waits for that round trip to end, and then goes out, unless your countdown has taken you off another tone. It works in each of these cases:
+  - The earlier one is in time, your countdown covers the wait, and the tone that it asked for is clear for 0.8 seconds after the wait.
+  - The earlier one was garbled on its way out, the modems are together, and no acknowledgement is crossing. Your countdown covers the wait and 0.8 seconds more, and your own tone is clear for those 0.8 seconds.
+- The marker `┊` is 0.8 to 1.6 seconds ahead. If it gives no warning, a new move has both modems on its tone by then, so long as no noise up to it jams your tone or the one that's already being asked for. Taking a move back counts as a new move. Repeating one doesn't, nor does announcing your own tone with nothing to take back.
+- If the marker warns, a new move won't get you there by then, whatever the noise. That leaves out a move to your own tone or the meeting tone.
+- The modems are never lost for good. If noise leaves alone whichever tone you're on, and you announce nothing new, then within 6.4 seconds they're together, and more of the letter has arrived or all of it has.
 
 For any week:
-- The credit is 7 minutes, less 5 seconds for each dial and the nights' times, and is never below zero. Each dial is counted, and a call's clock is added to its own night. Pausing, announcing and hanging up cost nothing.
-- A call sends tonight's letter, so what Mabel has is an exact beginning of it. If it ends short of delivery, the next call starts with just the text that it left, and no call changes another night's progress.
+- The credit is 7 minutes, less 5 seconds for each dial and the time of the calls, and is never below zero. A call's time counts for its own night. The clock stands still while a call is paused, and announcing and hanging up cost nothing.
+- A call sends tonight's letter. If it ends short of delivery, the next call starts with just the text that it left. No call changes another night's progress.
 - You're cut off just when the credit is zero and the letter isn't complete. A single call is never cut off.
-- The week is won just when Friday's letter is delivered, and is otherwise lost just when it has 5 seconds or less. Only a win that beats your best replaces it, and such a win always does.
-- Each dial uses the next line. A new week keeps that line and your best.
-- The text that a week is saved as reads back as the same week, and `w` only writes a save after it has found none. Writing and finding the file, and saving at the right moments, are only tested.
+- The week is won just when Friday's letter is delivered. Otherwise it's lost just when you have 5 seconds or less between calls.
+- A win that beats your best replaces it, and nothing else in play does. But with two copies of the game running, the last to save can erase the other's week and its best.
+- Each dial uses the next line. A new week keeps that next line, and your best.
+- The text that a week is saved as reads back as the same week. `w` writes a save only if it has found none.
 
 For a letter of your own:
-- It's read at most once, before the game opens, and the first call has just that letter. So does the call that follows one with it, on the same line or the next. A week's call never has it. That r and n start those calls, and how the file's bytes become the letter, are only tested.
-- Nothing but saving the week changes a file. That the save itself is refused as your letter is only tested.
+- It's loaded at most once, before the game opens. If it is, the first call sends just that letter, and so does each redial and each call on the next line. That `--letter` does load the file that you name, and turns it into the right letter, is only tested.
+- A week's call never sends it.
+- Nothing but saving the week changes a file. That saving never touches your letter's file is only tested.
 
-The proofs stop at those rules. They take the noise as given, and count time in ticks. They share some numbers with the code, and those are only tested: which noise jams which width, how far a width reaches, which letter each night has, and the lengths of a tick, a crossing and the silence. They cover the calls that return: indexes and arithmetic that the compiler can't prove safe are checked at run time.
+The proofs stop at those rules. These gaps apply to all of them:
+- What each key does, what the screen shows, and finding and writing the save at the right moments are only tested.
+- They take the noise as given, and share some numbers with the code, which are only tested: which noise jams which width, how far a width reaches, which letter each night has, and the lengths of a tick, a crossing and the silence.
+- They don't rule out a crash. Indexes and arithmetic that the compiler can't prove safe are checked as the game runs.
 
 ## What's only tested
 - The noise that strikes is the line's noise for that tick, or the aunt's, and every column of the picture shows its own tick's. A path stops at the first noise that jams it, and its dots hide none that would jam a tone that you're on, aim at or have announced, or a signal that's crossing.
