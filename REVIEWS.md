@@ -23,3 +23,30 @@ README.md or NOTES.md allows each of these, but they could hurt a player.
 2. **A letter of short lines can't all be read as it arrives.** Send "Roses are red,↵violets are blue.↵↵Dear Sam,↵↵I love you.↵↵Marry me?↵↵Yours,↵Alex" and some more on line 0, and announce a wide tone at once. At 80 by 24, "Marry me?" never shows whole in the live panel: it goes from "Ma" to "Yours," and "Alex". At 72 by 22, none of the first five lines of text does. The ending then has room for only the last 11 or so rows there, so the start of a long poem needs a taller window, or quitting. Should the panel hold new lines for longer, or the ending scroll?
 3. **An empty letter with a byte-order mark is sent.** Some editors write that mark. A file of just the mark and CR LF "has 1 letter", and Mabel gets a blank page. With the mark, 2,000 x's are refused as 2,001. This is the second open question in NOTES.md.
 4. **A save that's a link to another folder can't be played.** If week.json is a link to a good save elsewhere, `w` says "access is denied" and to "mend or remove it", though nothing is wrong with the file. Linking the whole folder works. Should the link be followed, or the message say that?
+
+## 2027-01-07, a second look
+I looked where the review above didn't. I found two bugs, and both need a terminal that has stopped taking output, as a frozen terminal or a stalled ssh link does. I found none in ordinary play, and didn't retry the findings above.
+
+### What I tried
+All of it was in the built program, on a terminal.
+- Two whole weeks, both won, by a script that steered from the screen alone, without color, and quit after every call. One was at 72 by 22. The other was at 120 by 40 with `--letter`, and broke off each night's first call, by q, SIGQUIT, Ctrl-C while paused, SIGHUP or SIGINT. The credit and the save matched a ledger, the text was always an exact beginning, no noise changed as it scrolled, and the aunt kept to README.md's table.
+- Keys and the clock: held keys, bursts, pastes, stray escapes, 83 dials in one week, a kill, SIGSTOP, a 500 by 150 window, dialing in too small a window, and about 11,000 random keys and resizes, with no panic.
+- Starting: bad and repeated options, redirected input and output, no TERM, and a HOME that's unset, empty, relative, missing, unwritable or a link.
+- How a letter looks in tmux: Japanese, Hindi, Thai, Hebrew, Persian, emoji, U+2028, indented lines and a word that's wider than the panel. tmux 3.3a showed 👍🏽 without its skin tone, but the game had sent it whole.
+
+### Bugs
+For both, start on an 80 by 24 pty with no save and `--line 0`, and press w and Space. At 20.0, Mabel has 84 letters and the credit is 6:35.0. Then stop reading the pty, keep it open, and wait 2 seconds.
+
+1. **SIGTERM or SIGHUP loses a week's call if the terminal has stalled.**
+   - Input: send either signal, and leave the pty unread. Once the game has gone, start it again and press w.
+   - Right answer: Monday has at least the 84 letters that were shown, and the call's time is off the card. NOTES.md says that SIGTERM ends a call as hanging up does, and rules 10 and 11 say that nothing is taken back and that every call's time is paid for. With the pty still being read, the same signal saves 96 letters and 6:33.0.
+   - What it did: it died by that signal 12 seconds later, without saving. The week showed "0 of 575 letters", 0:00.0 and 6:55.0, with no word that a call was lost.
+   - Also: SIGTERM loses the call when output is stopped by `tcflow(TCOOFF)` instead, even if the call was paused first. The call was saved when I closed the stalled pty, or read it again 2 seconds after the signal.
+2. **While the terminal has stalled, p, q and Ctrl-C wait, but the card keeps running down.**
+   - Input: write one of those keys to the pty, wait 30 seconds, and read it again.
+   - Right answer: the call pauses or ends when the key arrives, by 22.0, with at least 6:33.0 left. README.md says that p pauses, and that pausing and hanging up cost nothing.
+   - What it did: the call played on unseen, and the key only worked once output flowed again. Each key left the call at 0:51.6 with 6:03.4, and q and Ctrl-C saved that. So 30 seconds were charged after the player had stopped.
+
+### For the owner to decide
+1. **Should a stalled terminal put the call on hold?** A window that's too small does, since the player can't see the noise. With no key pressed, a stall of 55 seconds cost about 55 seconds of credit, with the picture frozen.
+2. **Should two messages be reworded?** A letter of just "x" ends with "all 1 letters", though the title screen says "1 letter". With standard input piped or redirected, the game refuses with "can't use the terminal: the path or the operation is invalid", which doesn't say what to change.
