@@ -104,6 +104,44 @@ test "with two copies in a call at once, the last save stands, and quitting isn'
   })
 }
 
+const open_elsewhere = "The week is open in another copy of the game."
+
+test "a second copy can't open the week until the first has ended, so a win stands" with scenarios {
+  on_machine(() => {
+    write_file(
+      saved_at,
+      `{"tonight":"friday","received":566,"night_ticks":[600,600,600,600,550],"dials":5,`
+        + `"credit_ticks":1000,"next_line":0,"best_ticks":null}`,
+    )
+    first = open_week(7, "Friday 566 of 570 letters")
+    second = open_week(42, open_elsewhere)
+    see(second, "dial line 42")
+    press(first, " ", "Credit 1:33.8 Delivered in 0:01.2", after: 1.2s)
+    press(second, "w", open_elsewhere)
+    quit(first)
+    press(second, "w", "Best week: 1:33.8 left YOU WON THE WEEK")
+    quit(second)
+  })
+}
+
+test "a copy that's refused the week plays single calls, and a kill frees the week" with scenarios {
+  on_machine(() => {
+    first = open_week(0, "Credit 7:00.0")
+    before = read_file(saved_at)
+    second = open_week(0, open_elsewhere)
+    press(second, " ", "STAY ON THE LINE line 0 8 of 575 letters 0:02.0", after: 2s)
+    press(second, "q", "You hung up")
+    expect read_file(saved_at) == before
+
+    press(first, " ", "0:02.0", after: 2s)
+    first.signal(:kill)
+    third = open_week(0, "Monday 0 of 575 letters")
+    see(third, "Credit 6:55.0 Next line 1")
+    quit(third)
+    quit(second)
+  })
+}
+
 test "a signal in the middle of a slow save doesn't lose it" with scenarios {
   delay = each(50ms, 150ms, 250ms)
   on_machine(() => {
