@@ -1,4 +1,6 @@
 // These tests run copies of the real program on a simulated machine, which has a home folder.
+import io
+import json
 import sim
 import extra/tui
 import server/scenarios {
@@ -7,7 +9,8 @@ import server/scenarios {
 }
 import ./bands { LineNumber }
 import ./main
-import ./save { saved_at }
+import ./save { save_folder, saved_at }
+import ./week { Week }
 
 fn on_machine(scene: fn()) {
   // The keys are timed to the tick, so the disk takes no time unless a test slows it down.
@@ -16,12 +19,14 @@ fn on_machine(scene: fn()) {
   scenarios.run(main.main, autostart: false, settings: ["HOME=/home/walter"], scene)
 }
 
-// Expects the screen to show these words, however they're spaced.
-fn see(program: HostProcess, words: Str) {
+fn screen_words(program: HostProcess) -> Text {
   var pane = tui.Pane.new(80, 24, 0)
   _ = pane.push(program.terminal_output().bytes)
-  expect pane.frame(0).text().words().list().join(" ").contains(words)
+  pane.frame(0).text().words().list().join(" ")
 }
+
+// Expects the screen to show these words, however they're spaced.
+fn see(program: HostProcess, words: Str) { expect screen_words(program).contains(words) }
 
 // It looks a little after that time, so that no key coincides with a tick.
 fn press(program: HostProcess, keys: Str, expected: Str, after: Duration = 0s) {
@@ -139,6 +144,74 @@ test "a copy that's refused the week plays single calls, and a kill frees the we
     see(third, "Credit 6:55.0 Next line 1")
     quit(third)
     quit(second)
+  })
+}
+
+// Which of three running copies acts.
+type Seat = Int where 0 <= it < 3
+
+// While the save's folder is blocked, a file has its name, so nothing can be saved.
+type Turn = open(Seat) | call(Seat) | restart(Seat, by_kill: Bool) | clear_folder(is_blocked: Bool)
+type Turns = List<Turn> where it.size <= 12
+
+// Expects the save to have lost nothing since it was last looked at.
+fn expect_progress(edit latest: Week?) {
+  saved = read_file(saved_at).map(text => json.decode_saved<Week>(text))
+  if latest is some(before) {
+    expect saved is some(after)
+      and after.dials >= before.dials
+      and after.received >= before.received
+      and after.time_on(:monday) >= before.time_on(:monday)
+  }
+
+  latest = saved
+}
+
+test "whatever copies do, and whatever becomes of the folder, no save undoes another" (turns: Turns)
+    with scenarios {
+  set_time_limit(120s)
+  on_machine(() => {
+    var copies = List.filled_by(3, _ => start_command("--line 0", has_terminal: true))
+    var latest: Week? = none
+    for turn in turns {
+      match turn {
+        :open(seat) => press(copies[seat], "w", "")
+        :call(seat) => {
+          press(copies[seat], "w", "")
+          if not screen_words(copies[seat]).contains(open_elsewhere) {
+            press(copies[seat], " ", "0:01.2", after: 1.2s)
+            expect_progress(edit latest)
+            press(copies[seat], "qn", "Next line")
+          }
+        }
+        :restart(seat, by_kill) => {
+          copies[seat].signal(if by_kill { :kill } else { :term })
+          expect copies[seat].wait_for_exit(5s) is not none
+          copies[seat] = start_command("--line 0", has_terminal: true)
+        }
+        :clear_folder(is_blocked) => {
+          scenarios.main_host().run_function(() => io.remove_tree(save_folder))
+          if is_blocked { write_file(save_folder, "") }
+          latest = none
+        }
+      }
+
+      expect_progress(edit latest)
+    }
+
+    for program in copies { program.signal(:kill) }
+  })
+}
+
+test "of several copies that press w at the same moment, just one gets the week" with scenarios {
+  on_machine(() => {
+    set_disk_fault(:slow(50ms))
+    copies = List.filled_by(3, line => start_command("--line {line}", has_terminal: true))
+    for program in copies { program.type_text("w") }
+    scenarios.wait(2s)
+    expect copies.count(program => screen_words(program).contains("Credit 7:00.0")) == 1
+    expect copies.count(program => screen_words(program).contains(open_elsewhere)) == 2
+    for program in copies { quit(program) }
   })
 }
 

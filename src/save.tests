@@ -2,6 +2,7 @@ import system { FakeDisk, FakeEnv }
 import ./night { Night }
 import ./week { week_with }
 
+pub const save_folder = "/home/walter/.stay-on-the-line"
 pub const saved_at = "/home/walter/.stay-on-the-line/week.json"
 
 pub fn env_with_home() -> FakeEnv { FakeEnv { vars: Map.of_pairs([("HOME", "/home/walter")]) } }
