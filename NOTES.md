@@ -20,6 +20,7 @@
 12. Quitting between calls and coming back changes nothing in my week.
 13. With `--letter`, every single call sends my letter as it was when the program started, and my file is never changed.
 14. The week keeps its own five letters. It and its save are the same with or without `--letter`.
+15. No copy of the game ever undoes what another has saved.
 
 ### What "in time" means
 A request has a round trip of 0.8 seconds from when it goes out, which is as soon as I announce it unless an earlier one is still out. It's in time just when all of these hold:
@@ -89,7 +90,9 @@ While an earlier request is out, mine waits for the rest of that round trip, up 
 - The week and your best are saved at each new week, dial and call's end. Ctrl-C, SIGTERM and a closed terminal end a call as hanging up does.
 - A call waits for its dial to be saved. However slow the disk is, only its first tick falls due meanwhile.
 - Killing the program loses only the call in progress. Its fee stays paid, and its line stays used.
-- The save is read only when you press `w`. With two copies running, the last save stands, whole, with its own best week.
+- The save is read only when you press `w`.
+- Only one copy has the week open, from its `w` until it ends, even by a kill. Meanwhile `w` in another says so on the title screen, changes nothing, and can be tried again. A save that's refused isn't open.
+- A week opens even if its folder can't be made or locked. Then, or if the folder is removed, a second copy can open one too. So saving fails while another copy has the folder, or if the save is a week that this copy neither opened nor saved.
 - If the save can't be read or makes no sense, `w` says so, names it and leaves it untouched. There's no week until it's mended or removed, but single calls work.
 - A save makes no sense if it isn't a plain file, is over a megabyte, or has an unknown field, a number out of range, or numbers that disagree, such as a credit that doesn't match its dials and times.
 - If saving fails, or there's no home folder, you're told until a save works, and can play on. Leaving between calls saves only if the last save failed, and says so if it fails again.

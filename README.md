@@ -49,6 +49,8 @@ From Tuesday, an aunt picks up the extension. For 4 seconds she's crackle on eve
 
 The week and your best are saved in `~/.stay-on-the-line/week.json`, at each new week, dial and call's end. `w` returns to that week, whatever `--line` says. Remove the file to start afresh. A single call saves nothing.
 
+Only one copy of the game has the week open, from its `w` until it ends. Another can play single calls meanwhile.
+
 ## What's proved
 A tone is a pitch and a width, and the meeting tone is the narrow one at `♥`. The modems are *together* when they're on the same tone. Time passes in ticks of 0.1 seconds. A signal takes four ticks to cross the line, so a request and its answer take 0.8 seconds, a *round trip*. A signal *gets through* if it arrives ungarbled, on the tone that the listener is on. Your *countdown* is the time until silence sends you back to the meeting tone.
 
@@ -76,14 +78,14 @@ For any week:
 - A call sends tonight's letter. If it ends short of delivery, the next call starts with just the text that it left. No call changes another night's progress.
 - You're cut off just when the credit is zero and the letter isn't complete. A single call is never cut off.
 - The week is won just when Friday's letter is delivered. Otherwise it's lost just when you have 5 seconds or less between calls.
-- A win that beats your best replaces it, and nothing else in play does. But with two copies of the game running, the last to save can erase the other's week and its best.
+- A win that beats your best replaces it, and nothing else in play does.
 - Each dial uses the next line. A new week keeps that next line, and your best.
 - The text that a week is saved as reads back as the same week. `w` writes a save only if it has found none.
 
 For a letter of your own:
 - It's loaded at most once, before the game opens. If it is, the first call sends just that letter, and so does each redial and each call on the next line. That `--letter` does load the file that you name, and turns it into the right letter, is only tested.
 - A week's call never sends it.
-- Nothing but saving the week changes a file. That saving never touches your letter's file is only tested.
+- Nothing changes a file but saving the week, and making and locking its folder. That those never touch your letter's file is only tested.
 
 The proofs stop at those rules. These gaps apply to all of them:
 - What each key does, what the screen shows, and finding and writing the save at the right moments are only tested.
@@ -101,7 +103,8 @@ The proofs stop at those rules. These gaps apply to all of them:
 - The tags, the legend, the countdown that's shown, the newest text in the live panel, the other screens and keys, the clock, Mabel's answer, the random choice of a line, and the text and time that are shown when a call ends or you leave.
 - The aunt's times, her gap and her tag. On the lines that were tried, careful steering wins a week, and none loses it.
 - The week's screens and keys, and that they hand the week on from each call to the next. Drawn weeks, with quits and kills, are compared with a plain ledger, which is how "coming back changes nothing" is checked from end to end.
-- Saving after Ctrl-C, SIGTERM or a closed terminal, with two copies running, and on a slow or full disk. Refusing a damaged save.
+- Saving after Ctrl-C, SIGTERM or a closed terminal, and on a slow or full disk. Refusing a damaged save.
+- Only one copy has the week open, and none undoes another's save. Drawn runs of three copies include kills, and a folder that's removed or can't be made.
 - Which files `--letter` refuses, and what it says. Your letter on the title screen, the wire and the ending. That a week's save is the same with or without it.
 
 ## The code

@@ -11,7 +11,7 @@ pub type App {
   // The week, while its screen shows in place of the call's.
   pub readonly between_calls: Week? = none,
   // Why the saved week couldn't be opened.
-  pub readonly unreadable: save.Problem? = none,
+  pub readonly unopened: save.Problem? = none,
   // The latest save, if it failed.
   pub readonly unsaved: Unsaved? = none,
 }
@@ -20,10 +20,10 @@ pub fn App.new(take game: Game) -> App { App { game } }
 
 pub fn App.open_week(edit self) {
   // A save is never replaced here, whether or not it can be read.
-  claim before save.write(_) { save.read returned none }
+  claim before save.write(_) { save.open returned none }
 
-  saved = save.read() catch problem {
-    @unreadable = problem
+  saved = save.open() catch problem {
+    @unopened = problem
     return
   }
 
@@ -52,8 +52,7 @@ pub fn App.hang_up(edit self) {
 
 pub fn App.back_to_week(edit self) { @between_calls = @game.week() }
 
-// Ends any call as the program stops. A week that's been saved isn't saved again, since that could
-// undo another copy's later save.
+// Ends any call as the program stops, or else tries a failed save again.
 pub fn App.leave(edit self) {
   if @game.is_in_progress() { return @hang_up() }
   if @unsaved is some(unsaved) { @save_week(unsaved.week) }

@@ -90,25 +90,6 @@ test "a kill loses only the call in progress, whose fee stays paid" with scenari
   })
 }
 
-test "with two copies in a call at once, the last save stands, and quitting isn't a save"
-    with scenarios {
-  on_machine(() => {
-    first = open_week(7, "Credit 7:00.0")
-    second = open_week(42, "Next line 7")
-    second.type_text(" ")
-    press(first, " ", "0:01.0", after: 1s)
-    press(first, "qn q", "Credit 6:49.0")
-    press(second, "", "0:03.0", after: 2s)
-    press(second, "q", "You hung up")
-    quit(second)
-    quit(first)
-
-    third = open_week(0, "Monday 12 of 575 letters 0:03.0")
-    see(third, "Credit 6:52.0 Next line 8")
-    quit(third)
-  })
-}
-
 const open_elsewhere = "The week is open in another copy of the game."
 
 test "a second copy can't open the week until the first has ended, so a win stands" with scenarios {
@@ -144,6 +125,43 @@ test "a copy that's refused the week plays single calls, and a kill frees the we
     see(third, "Credit 6:55.0 Next line 1")
     quit(third)
     quit(second)
+  })
+}
+
+test "a save that's refused doesn't keep another copy out" with scenarios {
+  on_machine(() => {
+    write_file(saved_at, "damaged")
+    first = open_week(0, "The save can't be read")
+    scenarios.remove_file(saved_at)
+    quit(open_week(0, "Credit 7:00.0"))
+    quit(first)
+  })
+}
+
+test "a week that began with nowhere to save is saved later, unless another copy got there first"
+    with scenarios {
+  (is_overtaken, is_still_open) = each((false, false), (true, false), (true, true))
+  on_machine(() => {
+    write_file(save_folder, "a file in the folder's place")
+    first = open_week(7, "Saving failed, but you can play on.")
+    scenarios.remove_file(save_folder)
+    second = start_command("--line 42", has_terminal: true)
+    if is_overtaken {
+      press(second, "w", "Next line 42")
+      if not is_still_open { quit(second) }
+      theirs = read_file(saved_at)
+      press(first, " qn", "another copy of the game")
+      see(first, "NOT SAVED")
+      quit(first)
+      expect read_file(saved_at) == theirs
+    } else {
+      press(first, " qn", "Next line 8")
+      press(second, "w", open_elsewhere)
+      quit(first)
+      press(second, "w", "Credit 6:55.0 Next line 8")
+    }
+
+    if second.exit_code() is none { quit(second) }
   })
 }
 

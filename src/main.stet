@@ -55,8 +55,8 @@ fn main() -> u8 {
     }
   }
 
-  // Nothing but saving the week changes a file.
-  claim never uses files except [files.read, save.write]
+  // Nothing but saving the week changes a file, though opening it makes and locks its folder.
+  claim never uses files except [files.read, save.write, save.lock_folder]
 
   options = cli.read<Options>("stay-on-the-line") catch e { return cli.report(e) }
   var letter: Letter? = none

@@ -96,5 +96,5 @@ test "a write that fails leaves the last save" {
 test "with no home folder there's no save, and none can be made" {
   Env.vars.clear()
   expect read() is none
-  expect write(Week.new(0)) fails Problem { message: "HOME isn't set" }
+  expect write(Week.new(0)) fails Problem { message: "HOME isn't set", cause: :file }
 }

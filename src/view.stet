@@ -10,6 +10,7 @@ import ./palette {
 }
 import ./protocol { tick_length }
 import ./report
+import ./save
 import ./scope
 import ./week { Week }
 import ./week_view
@@ -61,10 +62,8 @@ fn title_screen(edit app: App) {
     ]
 
     ui.styled_text(logo, align: :center)
-    if app.unreadable is some(problem) {
-      ui.text("The save can't be read, and has been left as it is.", style: alarm)
-      ui.text(problem.message)
-      ui.text("To play a week, mend or remove it, and press w again.")
+    if app.unopened is some(problem) {
+      why_no_week(problem)
     } else {
       for paragraph in instructions { ui.text(paragraph) }
     }
@@ -81,6 +80,20 @@ fn title_screen(edit app: App) {
   if is_any_pressed([:char(' '), :enter]) { app.game.resume() }
   if ui.is_pressed(:char('w')) { app.open_week() }
   if ui.is_pressed(:char('q')) { ui.quit() }
+}
+
+fn why_no_week(problem: save.Problem) {
+  match problem.cause {
+    :file => {
+      ui.text("The save can't be read, and has been left as it is.", style: alarm)
+      ui.text(problem.message)
+      ui.text("To play a week, mend or remove it, and press w again.")
+    }
+    :another_copy => {
+      ui.text("The week is open in another copy of the game.", style: alarm)
+      ui.text("To play it here, quit that copy, and press w again.")
+    }
+  }
 }
 
 fn week_screen(edit app: App, week: Week) {

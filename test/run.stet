@@ -70,13 +70,16 @@ fn close_the_terminal_in_a_weeks_call() {
   wait_for(terminal, edit screen, "ON HOLD")
   header = screen.frame(0).text().lines()[0].words().map(word => "{word}")
   [_, _, _, letters, _, _, _, time, _, credit] = header else panic("the header is {header}")
-  _ = terminal.into_owner()  // Dropping it closes it.
-  _ = exec.wait_for_end(child)
 
   next_child = start()
   next_terminal = Exec.stream(next_child, :input) else panic("it has no terminal")
   screen = tui.Pane.new(80, 24, 0)
   wait_for(next_terminal, edit screen, "dial line")
+  next_terminal.add("w".bytes)
+  wait_for(next_terminal, edit screen, "open in another copy")
+
+  _ = terminal.into_owner()  // Dropping it closes it.
+  _ = exec.wait_for_end(child)
   next_terminal.add("w".bytes)
   wait_for(next_terminal, edit screen, " {letters} of 575 letters   {time}")
   wait_for(next_terminal, edit screen, "Credit {credit}")
