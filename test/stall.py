@@ -1,7 +1,10 @@
 #!/usr/bin/env python3
 # Stalls the built program's terminal. Only a real one blocks the whole program in a write.
+import re
 import signal
+import sys
 import time
+from concurrent.futures import ThreadPoolExecutor
 
 from player import Player
 
@@ -12,16 +15,54 @@ def start_a_call(player):
     player.press("w ", "│ Dearest ")
 
 
-def signal_in_a_stall(number):
+def shown_letters_and_ticks(player):
+    letters, time_shown = re.search(r"(\d+) of 575 letters 0:(\S+)", player.words()).groups()
+    return int(letters), round(float(time_shown) * 10)
+
+
+# Each thing that makes the program write to its terminal.
+disturbances = {
+    "nothing": lambda player: None,
+    "p": lambda player: player.type("p"),
+    "qq": lambda player: player.type("qq"),
+    "Ctrl-C": lambda player: player.type("\x03"),
+    "Ctrl-L": lambda player: player.type("\x0c"),
+    "Ctrl-Z": lambda player: player.type("\x1a"),
+    "SIGWINCH": lambda player: player.child.send_signal(signal.SIGWINCH),
+    "SIGTSTP": lambda player: player.child.send_signal(signal.SIGTSTP),
+    "SIGCONT": lambda player: player.child.send_signal(signal.SIGCONT),
+}
+
+
+def a_signal_saves_the_call(number, is_paused, disturbance):
     with Player() as player:
         start_a_call(player)
+        if is_paused:
+            player.press("p", "ON HOLD")
+
         player.stop_output()
+        letters, ticks = shown_letters_and_ticks(player)
+        disturbances[disturbance](player)
         time.sleep(3)
         player.child.send_signal(number)
         time.sleep(3)
         saved = player.saved()
-        assert saved["received"] >= 8 and saved["night_ticks"][0] >= 20, saved
-        assert player.child.wait(30) == -number
+        assert saved["received"] >= letters and saved["night_ticks"][0] >= ticks, saved
+        assert player.child.wait(30) == -number, player.child.returncode
 
 
-signal_in_a_stall(signal.SIGTERM)
+cases = []
+for is_paused in (False, True):
+    cases += [(a_signal_saves_the_call, signal.SIGTERM, is_paused, name) for name in disturbances]
+    for number in (signal.SIGHUP, signal.SIGINT, signal.SIGQUIT):
+        cases.append((a_signal_saves_the_call, number, is_paused, "nothing"))
+
+# They mostly wait, so they run side by side.
+with ThreadPoolExecutor(len(cases)) as pool:
+    runs = [(case, pool.submit(*case)) for case in cases]
+
+failures = [(case, run.exception()) for case, run in runs if run.exception()]
+for (check, *arguments), failure in failures:
+    print(f"{check.__name__}{arguments}: {failure!r}")
+
+sys.exit(1 if failures else 0)
