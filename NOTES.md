@@ -87,7 +87,7 @@ While an earlier request is out, mine waits for the rest of that round trip, up 
 - A tag to the left of "now" names her whenever her voice is in the picture.
 
 ### Saving
-- The week and your best are saved at each new week, dial and call's end. Ctrl-C, SIGTERM and a closed terminal end a call as hanging up does.
+- The week and your best are saved at each new week, dial and call's end. Ctrl-C, a closed terminal, SIGTERM, SIGHUP, SIGINT and SIGQUIT end a call as hanging up does. A signal saves it within 3 seconds even if the terminal has stalled, though the program then takes longer to end.
 - A call waits for its dial to be saved. However slow the disk is, only its first tick falls due meanwhile.
 - Killing the program loses only the call in progress. Its fee stays paid, and its line stays used.
 - The save is read only when you press `w`.

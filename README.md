@@ -103,9 +103,9 @@ The proofs stop at those rules. These gaps apply to all of them:
 - The tags, the legend, the countdown that's shown, the newest text in the live panel, the other screens and keys, the clock, Mabel's answer, the random choice of a line, and the text and time that are shown when a call ends or you leave.
 - The aunt's times, her gap and her tag. On the lines that were tried, careful steering wins a week, and none loses it.
 - The week's screens and keys, and that they hand the week on from each call to the next. Drawn weeks, with quits and kills, are compared with a plain ledger, which is how "coming back changes nothing" is checked from end to end.
-- Saving after Ctrl-C, SIGTERM or a closed terminal, and on a slow or full disk. Refusing a damaged save.
+- Saving after Ctrl-C, SIGTERM or a closed terminal, on a slow or full disk, and after a signal while the terminal has stalled. Refusing a damaged save.
 - Only one copy has the week open, and none undoes another's save. Drawn runs of three copies include kills, and a folder that's removed or can't be made.
 - Which files `--letter` refuses, and what it says. Your letter on the title screen, the wire and the ending. That a week's save is the same with or without it.
 
 ## The code
-In src/, tone, noise and bands describe the line. protocol, near and far are the modems, and call joins them and has most of the claims. deadline places the marker, and decides when it warns. dodge and recovery hold the proofs about dodging and meeting again, and the game doesn't run them. game adds the player. letters, night and aunt describe the five nights, week has the card and the week's rules, and save keeps it in a file. own_letter reads your letter, and both it and save read through plain_file. app joins a week's calls, and decides when to save. view, week_view, scope, link and report draw it.
+In src/, tone, noise and bands describe the line. protocol, near and far are the modems, and call joins them and has most of the claims. deadline places the marker, and decides when it warns. dodge and recovery hold the proofs about dodging and meeting again, and the game doesn't run them. game adds the player. letters, night and aunt describe the five nights, week has the card and the week's rules, and save keeps it in a file. own_letter reads your letter, and both it and save read through plain_file. app joins a week's calls, and decides when to save. view, week_view, scope, link and report draw it, and output queues what they draw, so that the terminal can't block the game.

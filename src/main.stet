@@ -5,11 +5,13 @@ import cli
 import io
 import screen_io { ScreenIo }
 import system
+import tasks
 import terminal
 import extra/term_ui as ui
 import ./app { App }
 import ./bands { LineNumber, line_count }
 import ./game { Game }
+import ./output
 import ./own_letter { Letter }
 import ./report
 import ./save
@@ -26,15 +28,22 @@ Options is cli.Cli { line as "--line NUMBER", letter as "--letter FILE" }
 // How long the program has to finish after a signal such as SIGTERM.
 const time_to_stop = 5s
 
-// Takes over the terminal, runs the view until it ends, and then puts the terminal back.
-fn run_on_screen(edit app: App) -> ui.Ending {
-  (ending, received) = terminal.full_screen(time_to_stop, screen => with ScreenIo = screen.io() {
-    stopped = ui.run(edit app, (edit draft, edit provider) => with ui.View = edit provider {
+fn run_view(edit app: App, screen: terminal.Screen) -> ui.Ending {
+  with ScreenIo = screen.io(), ScreenIo = output.QueuedScreen { screen } {
+    ui.run(edit app, (edit draft, edit provider) => with ui.View = edit provider {
       view.show(edit draft)
     })
+  }
+}
+
+// Takes over the terminal, runs the view until it ends, and then puts the terminal back.
+fn run_on_screen(edit app: App) -> ui.Ending {
+  (ending, received) = terminal.full_screen(time_to_stop, screen => {
+    stopped = tasks.cancel_when(() => run_view(edit app, screen), output.keep_sending)
 
     // This comes first, since putting the terminal back may fail or stall.
     app.leave()
+    output.finish()
     stopped
   })
 
