@@ -15,6 +15,7 @@ with Env = env_with_home(),
   Stdin = FakeStdin { input: [], stays_open: true },
   Stdout, Console = FakeStdout.new(),
   Terminal = FakeTerminal.new(),
+  Typist = Unread {},
   Valve = Room {}
 
 const opened = tasks.Notify.new()
@@ -53,13 +54,42 @@ ThroughValve is Stdout {
   }
 }
 
+const pressed = tasks.Notify.new()
+
+// FakeStdin alone is slow to notice a key that's added while a read is waiting.
+type Keyboard {}
+
+Keyboard is Stdin {
+  forward read_into, open_file, stat_file
+
+  fn read(self, max_bytes: Int) -> Stdin.read {
+    if not pressed.wait_until(() => Typist.has_keys()) { return :timed_out }
+    :ok(Typist.next(max_bytes))
+  }
+}
+
+shared port Typist = Unread { add, has_keys, next }
+type Unread { keys: List<u8> = [] }
+
+fn Unread.has_keys(self) -> Bool { not @keys.is_empty() }
+
+fn Unread.add(edit self, keys: Str) {
+  @keys.extend(keys)
+  pressed.wake_all()
+}
+
+fn Unread.next(edit self, max_bytes: Int) -> List<u8> {
+  rest = @keys.split_off(min(max_bytes, @keys.size))
+  replace(edit @keys, rest)
+}
+
 // Dials on line 0 by these keys, and plays the scene, whose steps then fall between ticks.
 fn in_a_call(keys: Str, scene: concurrent fn()) {
   run_as_written()
   sim.set_max_delay(0ms)
   Env.arguments = ["--line", "0"]
   _ = tasks.all(
-    () => with Stdout = ThroughValve {} { main.main() },
+    () => with Stdout = ThroughValve {}, Stdin = Keyboard {} { main.main() },
     () => {
       press(keys, 50ms)
       scene()
@@ -72,7 +102,7 @@ fn in_a_call(keys: Str, scene: concurrent fn()) {
 fn wait(time: Duration) { _ = tasks.sleep(time) }
 
 fn press(keys: Str, then_wait: Duration = 1ms) {
-  Stdin.after(0s, keys)
+  Typist.add(keys)
   wait(then_wait)
 }
 
@@ -120,5 +150,82 @@ test "q or Ctrl-C in a stall ends the call at the held time, and saves it so" {
     wait(500ms)
     expect screen_words().contains("You hung up after 0:20.1")
     expect_saved_at_the_stall()
+  })
+}
+
+// The letters that Mabel has, and the call's time in its first minute, as the header shows them.
+fn shown_progress() -> (Int, Duration) {
+  (before, some(after)) = screen_words().cut_text(" of 575 letters 0:") else panic("no header")
+  letters = before.cut_last(' ').1?.to_int() else panic("no letters")
+  ticks = after.cut(' ').0.replace(".", "").to_int() else panic("no time")
+  (letters, 100ms * ticks)
+}
+
+table Typed | keys: Str {
+  pause     | "p"
+  space     | " "
+  enter     | "\r"
+  steer     | "\x1b[A"
+  redraw    | "\x0c"
+  suspend   | "\x1a"
+  burst     | "pp p"
+}
+
+type Millis = Int where 0 <= it <= 1500
+type Typing = List<(Millis, Typed)> where it.size <= 4
+
+// The terminal of a live call fills up first, and so may stop in the middle of a frame.
+type Spare = Int where 0 <= it <= 3000
+
+data Stall { delay: Millis, is_paused: Bool, spare: Spare, typing: Typing }
+type Stalls = List<Stall> where it.size <= 3
+
+test "whenever stalls come, and whatever is typed in them, each holds the call and costs little" (
+  stalls: Stalls,
+) {
+  set_time_limit(120s)
+  in_a_call(
+    "w ",
+    () => for stall in stalls {
+      wait(Duration.from_ms(stall.delay))
+      if stall.is_paused { press("p") }
+      Valve.set(if stall.is_paused { 0 } else { stall.spare })
+      expect opened.wait_until(10s, () => Valve.left() == 0)
+      (letters, time) = shown_progress()
+
+      var left = 2s
+      for (delay, typed) in stall.typing {
+        wait(Duration.from_ms(delay))
+        press(typed.keys, 100ms)
+        left -= Duration.from_ms(delay) + 100ms
+      }
+
+      wait(max(left, 0s))
+      Valve.set(plenty)
+      wait(1s)
+      expect screen_words().contains("ON HOLD")
+      (held_letters, held_time) = shown_progress()
+      expect held_letters >= letters and held_time - time <= if stall.is_paused { 0s } else { 2s }
+      press("p")
+      expect not screen_words().contains("ON HOLD")
+    },
+  )
+}
+
+test "a terminal that's slow, or that hiccups, causes no hold" {
+  (bytes, gap) = each((plenty, 900ms), (300, 50ms), (2000, 700ms))
+  in_a_call("w ", () => {
+    press("p", 5s)
+    press("p")
+    for _ in 0..30 {
+      Valve.set(0)
+      wait(gap)
+      Valve.set(bytes)
+      wait(50ms)
+    }
+
+    Valve.set(plenty)
+    wait(1s)
+    expect not screen_words().contains("ON HOLD")
   })
 }
