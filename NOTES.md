@@ -21,6 +21,7 @@
 13. With `--letter`, every single call sends my letter as it was when the program started, and my file is never changed.
 14. The week keeps its own five letters. It and its save are the same with or without `--letter`.
 15. No copy of the game ever undoes what another has saved.
+16. A stalled terminal costs me at most 2 seconds of credit, and nothing that Mabel has received.
 
 ### What "in time" means
 A request has a round trip of 0.8 seconds from when it goes out, which is as soon as I announce it unless an earlier one is still out. It's in time just when all of these hold:
@@ -57,6 +58,11 @@ While an earlier request is out, mine waits for the rest of that round trip, up 
 - Every line is quiet for its first 3.5 seconds.
 - The best time on a line lasts only while you keep redialing it. A single call saves nothing.
 - Leaving by q, Ctrl-C or SIGTERM prints the latest call's text and time. Ctrl-C exits with 130.
+
+### A stalled terminal
+- The clock waits whenever the terminal hasn't taken all that was drawn, so a slow terminal slows the call.
+- The terminal has stalled when it refuses output, and has taken none for a second. Any call then goes on hold.
+- The picture comes back 0.2 seconds after output flows again. Until then, no key takes the call off hold, and Ctrl-Z does nothing. Other keys work, so q hangs up, and a dial costs its fee.
 
 ### A letter of your own
 - `--letter FILE` is read once, at the start, as UTF-8. CR LF becomes a line break, a tab becomes a space, and spaces and line breaks at the very end are dropped. Other blanks, such as a no-break space, stay.

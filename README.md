@@ -24,6 +24,8 @@ Blue hiss `░` jams a wide tone, amber hum `▒` jams a medium one too, and red
 
 `┊` is the deadline for a dodge, which takes 0.8 seconds. While an earlier request is out, a new one waits up to 0.8 seconds for it, so the marker moves out by that much when you aim elsewhere. It turns red and says "too late to announce" when your countdown is too short or the modems are split. You can still try.
 
+If the terminal stops taking output, as over a frozen ssh link, the clock stops, and after a second the call goes on hold. Press p once the picture is back. The game can't tell until whatever buffers the output on its way to you is full.
+
 ## A letter of your own
 Write a letter, start the game with `--letter FILE`, and hand the keyboard to the person that it's for. The title screen says how many letters it has, and shows none of it. Every single call sends it, on any line, and after r and n too. The week keeps its own five letters.
 
@@ -57,6 +59,7 @@ A tone is a pitch and a width, and the meeting tone is the narrow one at `♥`. 
 For any noise and any moves:
 - What Mabel has received is an exact beginning of the letter. Retries double nothing, nothing is taken back, and she keeps just the pieces that get through.
 - A call counts as delivered just when she has the whole letter.
+- A tick that finds the terminal behind or stalled costs no credit and changes nothing that she has. It puts the call on hold just if it finds a stall. Finding those, and ignoring keys that would end the hold, are only tested.
 - When a request gets through, she moves to the tone that it asks for. After 2.5 seconds of silence, she's on the meeting tone. Nothing else moves her.
 - The same goes for your tone, with her acknowledgement in place of the request.
 - Every request is for your latest announcement when it goes out, and every acknowledgement answers the last request that she heard. So each modem is always on the meeting tone, or on one that you announced and she heard.
@@ -104,6 +107,7 @@ The proofs stop at those rules. These gaps apply to all of them:
 - The aunt's times, her gap and her tag. On the lines that were tried, careful steering wins a week, and none loses it.
 - The week's screens and keys, and that they hand the week on from each call to the next. Drawn weeks, with quits and kills, are compared with a plain ledger, which is how "coming back changes nothing" is checked from end to end.
 - Saving after Ctrl-C, SIGTERM or a closed terminal, on a slow or full disk, and after a signal while the terminal has stalled. Refusing a damaged save.
+- A stall holds the call until you go on, whatever you type in it, and a terminal that's only slow causes no hold.
 - Only one copy has the week open, and none undoes another's save. Drawn runs of three copies include kills, and a folder that's removed or can't be made.
 - Which files `--letter` refuses, and what it says. Your letter on the title screen, the wire and the ending. That a week's save is the same with or without it.
 

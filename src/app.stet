@@ -1,5 +1,5 @@
 // Where the player is, how they get from one of a week's calls to the next, and when it's saved.
-import ./game { Game }
+import ./game { Flow, Game }
 import ./save
 import ./week { Week }
 
@@ -38,9 +38,9 @@ pub fn App.go_on(edit self) {
   @save_call()
 }
 
-pub fn App.tick(edit self) {
+pub fn App.tick(edit self, flow: Flow) {
   if @game.phase is not :live { return }
-  @game.tick()
+  @game.tick(flow)
   if not @game.is_in_progress() { @save_call() }
 }
 

@@ -10,6 +10,9 @@ import ./week { Week }
 
 pub type Phase = undialed | live | paused | delivered | hung_up | cut_off
 
+// Whether the player's terminal has taken all that was drawn.
+pub type Flow = caught_up | behind | stalled
+
 pub type Game {
   pub readonly line: LineNumber,
   pub readonly call: Call,
@@ -124,7 +127,7 @@ pub fn Game.announce(edit self) {
   if @phase is :live { @call.ask_for(@aim) }
 }
 
-pub fn Game.tick(edit self) {
+pub fn Game.tick(edit self, flow: Flow = :caught_up) {
   // The call stands still unless it's live.
   claim if old @phase is not :live { @call == old @call and @phase == old @phase }
 
@@ -132,10 +135,17 @@ pub fn Game.tick(edit self) {
   claim @call.announced == old @call.announced
 
   // A live call's clock moves on by one tick, and the call stays part of the same week.
-  claim if old @phase is :live { @call.ticks == old @call.ticks + 1 }
+  claim if old @phase is :live and flow is :caught_up { @call.ticks == old @call.ticks + 1 }
   claim @dialed == old @dialed
 
-  if @phase is not :live { return }
+  // A tick that the player can't see costs no credit, and no letter.
+  claim if flow is not :caught_up { @call == old @call and @week() == old @week() }
+
+  // It puts a live call on hold just when the terminal has stalled.
+  claim if old @phase is :live { (@phase is :paused) == (flow is :stalled) }
+
+  if flow is :stalled { @pause() }
+  if @phase is not :live or flow is :behind { return }
   @call.tick(@noise_in(1))
   if @call.is_delivered() {
     @phase = :delivered
@@ -146,6 +156,7 @@ pub fn Game.tick(edit self) {
 
 pub fn Game.pause(edit self) {
   claim @call == old @call and @dialed == old @dialed
+  claim @phase == if old @phase is :live { :paused } else { old @phase }
 
   if @phase is :live { @phase = :paused }
 }

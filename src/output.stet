@@ -1,18 +1,34 @@
-// Queues all that the screen writes. A plain write to a terminal that has stalled blocks the whole
-// program, which then couldn't save a call when a signal comes.
+// Queues all that the screen writes, and notices when the terminal stalls. A plain write would then
+// block the whole program, which couldn't save a call when a signal comes.
 import screen_io { ScreenIo }
 import tasks
 import terminal { Screen }
+import ./game { Flow }
+import ./protocol { tick_length }
+
+// The terminal has stalled if it refuses output for `offer_time`, and has taken none for
+// `stall_time`. So after a pause, when nothing was written, a stall shows almost at once.
+const offer_time = 50ms
+const stall_time = 1s
+
+// A stall lasts this long after the terminal takes a byte again, and the picture waits. That lets
+// in the keys that were stuck too, and a live call can't miss the stall between two ticks.
+const settling_time = tick_length * 2
 
 const changed = tasks.Notify.new()
 
-shared port Outbox = Backlog { add, unsent, remove, is_empty }
+shared port Outbox = Backlog { add, unsent, remove, mark_stalled, flow }
 default Outbox = Backlog {}
 
-type Backlog { bytes: List<u8> = [] }
+type Backlog { bytes: List<u8> = [], is_stalled: Bool = false }
 
 fn Backlog.unsent(self) -> List<u8> { @bytes }
-fn Backlog.is_empty(self) -> Bool { @bytes.is_empty() }
+
+fn Backlog.flow(self) -> Flow {
+  claim (result is :caught_up) == @bytes.is_empty()
+
+  if @bytes.is_empty() { :caught_up } else if @is_stalled { :stalled } else { :behind }
+}
 
 fn Backlog.add(edit self, bytes: [u8]) {
   @bytes.extend(bytes)
@@ -21,21 +37,48 @@ fn Backlog.add(edit self, bytes: [u8]) {
 
 fn Backlog.remove(edit self, count: Size) {
   @bytes.remove_range(0, count)
+  if @bytes.is_empty() { @is_stalled = false }
   changed.wake_all()
+}
+
+fn Backlog.mark_stalled(edit self) {
+  @is_stalled = true
+  changed.wake_all()
+}
+
+// Offers the terminal the start of the backlog, and returns whether it took any.
+fn offer(bytes: [u8]) -> Bool {
+  count = match tasks.limit_waits(offer_time, () => Stdout.write_unbuffered(bytes, 0)) {
+    // A terminal that fails has closed, which ends the game.
+    :done | :failed(_) | :malformed => bytes.size
+    :torn(taken) => taken
+    :timed_out | :canceled => return false
+  }
+
+  Outbox.remove(count)
+  true
+}
+
+fn wait_out_stall() {
+  Outbox.mark_stalled()
+  while tasks.may_wait() and not offer(Outbox.unsent()[..1]) {}
+  _ = tasks.sleep(settling_time)
 }
 
 // Passes the backlog on to the terminal, until the task is canceled.
 pub fn keep_sending() {
-  while tasks.may_wait() and changed.wait_until(() => not Outbox.is_empty()) {
-    bytes = Outbox.unsent()
-    match Stdout.write_unbuffered(bytes, 0) {
-      // A terminal that fails has closed, which ends the game.
-      :done | :failed(_) | :malformed => Outbox.remove(bytes.size)
-      :torn(count) => Outbox.remove(count)
-      :timed_out | :canceled => {}
+  var last_taken = Clock.monotonic()
+  while tasks.may_wait() and changed.wait_until(() => flow() is not :caught_up) {
+    if not offer(Outbox.unsent()) {
+      if Clock.monotonic() - last_taken < stall_time { continue }
+      wait_out_stall()
     }
+
+    last_taken = Clock.monotonic()
   }
 }
+
+pub fn flow() -> Flow { Outbox.flow() }
 
 // Writes what's left, which may block.
 pub fn finish() {
@@ -44,8 +87,10 @@ pub fn finish() {
   Stdout.write(bytes)
 }
 
-// Returns whether the terminal has taken everything.
-fn wait_for_terminal() -> Bool { changed.wait_until(() => Outbox.is_empty()) }
+// Returns whether the terminal has taken everything. It gives up at a stall, so that keys are read.
+fn wait_for_terminal() -> Bool {
+  changed.wait_until(() => flow() is not :behind) and flow() is :caught_up
+}
 
 // Wraps `screen.io()`. Run `keep_sending` beside it, and call `finish` afterward.
 pub data QueuedScreen { screen: Screen }

@@ -116,9 +116,10 @@ fn saved() -> Week {
   (save.read() catch _ { none }) else panic("there's no save")
 }
 
-fn expect_saved_at_the_stall() {
-  time = saved().time_on(:monday)
-  expect 20s <= time < 20.4s and saved().received == 84 and saved().credit() == 6m + 55s - time
+// Mabel has 84 letters from 20.0 until 20.4.
+fn expect_saved_at(time: Duration) {
+  week = saved()
+  expect week.time_on(:monday) == time and week.received == 84 and week.credit() == 6m + 55s - time
 }
 
 test "a stall puts any call on hold, until I go on once the picture is back" {
@@ -149,8 +150,33 @@ test "q or Ctrl-C in a stall ends the call at the held time, and saves it so" {
     Valve.set(plenty)
     wait(500ms)
     expect screen_words().contains("You hung up after 0:20.1")
-    expect_saved_at_the_stall()
+    expect_saved_at(20.1s)
   })
+}
+
+test "a key that was stuck in the stall, and arrives as it ends, leaves the call on hold" {
+  in_a_call("w ", () => {
+    Valve.set(0)
+    wait(3s)
+    Valve.set(plenty)
+    wait(100ms)
+    press("p", 3s)
+    expect screen_words().contains("ON HOLD")
+  })
+}
+
+test "a signal in a stall saves the call at the held time" {
+  (signal, pause) = (each(unix.SignalKind.term, :hup, :int, :quit), each("", "p"))
+  Signals.after(23050ms, signal)
+  in_a_call("w ", () => {
+    wait(20s)
+    press(pause)
+    Valve.set(0)
+    wait(6s)
+    expect_saved_at(if pause == "p" { 20s } else { 20.1s })
+  })
+
+  expect Signals.exit_signal == signal
 }
 
 // The letters that Mabel has, and the call's time in its first minute, as the header shows them.

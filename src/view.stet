@@ -5,6 +5,7 @@ import ./app { App }
 import ./game { Game }
 import ./link
 import ./noise { Noise }
+import ./output
 import ./palette {
   alarm, alarm_tag, faint, far_style, near_style, noise_glyph, noise_style, strong,
 }
@@ -120,9 +121,12 @@ fn too_small(edit app: App) {
 fn call_screen(edit app: App) {
   is_paused = app.game.phase is :paused
   if is_paused {
-    if is_any_pressed([:char('p'), :char(' '), :enter]) { app.game.resume() }
+    // The keys come first, since they have to be listened for in the frame that outlasts a stall.
+    if is_any_pressed([:char('p'), :char(' '), :enter]) and output.flow() is not :stalled {
+      app.game.resume()
+    }
   } else {
-    if ui.every("tick", tick_length) { app.tick() }
+    if ui.every("tick", tick_length) { app.tick(output.flow()) }
     if ui.is_pressed(:char('p')) { app.game.pause() }
     steer(edit app.game)
   }

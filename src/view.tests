@@ -480,7 +480,7 @@ test "through any calls, quits and kills, the week agrees with a ledger" (
     playing.announce_at(edit player.app.game, 0s, attempt.tone)
     var ticks = 0
     while player.app.game.phase is :live and ticks != attempt.ticks {
-      player.app.tick()
+      player.app.tick(:caught_up)
       ticks += 1
     }
 

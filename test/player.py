@@ -12,6 +12,7 @@ import termios
 import time
 
 program = os.environ["PROGRAM"]
+end_of_frame = b"\x1b[?2026l"
 
 
 class Player:
@@ -19,7 +20,7 @@ class Player:
         self.home = home or tempfile.mkdtemp(dir=os.getcwd())
         self.terminal, self.far_end = pty.openpty()
         fcntl.ioctl(self.terminal, termios.TIOCSWINSZ, struct.pack("4H", 24, 80, 0, 0))
-        self.output = b""
+        self.unplayed, self.rows = b"", {}
         self.child = subprocess.Popen(
             [program, "--line", "0", *arguments],
             env={"HOME": self.home, "TERM": "xterm"},
@@ -39,27 +40,30 @@ class Player:
     def type(self, keys):
         os.write(self.terminal, keys.encode())
 
-    # What the full screen shows, with single spaces between its words.
-    def words(self):
-        cells, row, column = {}, 1, 1
-        pieces = re.findall(r"\x1b\[([\d;?]*)(.)|(.)", self.output.decode(errors="ignore"))
-        for numbers, command, char in pieces:
+    # Plays each frame on the cells once all of it has come.
+    def take_output(self, output):
+        frames, _, self.unplayed = (self.unplayed + output).rpartition(end_of_frame)
+        row, column = 1, 1
+        for numbers, command, char in re.findall(r"\x1b\[([0-?]*)(.)|(.)", frames.decode()):
             if command == "H":
-                row, column = map(int, numbers.split(";"))
-            elif command in ("J", "K"):
-                cells = {at: kept for at, kept in cells.items() if command == "K" and at[0] != row}
+                row, column = map(int, (numbers or "1;1").split(";"))
+            elif command == "J":
+                self.rows.clear()
+            elif command == "K":
+                self.rows.pop(row, None)
             elif char:
-                cells[row, column] = char
+                self.rows.setdefault(row, [" "] * 81)[column] = char
                 column += 1
 
-        text = "".join(cells.get((row, column), " ") for row in range(25) for column in range(81))
-        return " ".join(text.split())
+    # What the full screen shows, with single spaces between its words.
+    def words(self):
+        return " ".join("".join("".join(self.rows[row]) for row in sorted(self.rows)).split())
 
     def watch(self, seconds):
         deadline = time.monotonic() + seconds
         while time.monotonic() < deadline:
             if select.select([self.terminal], [], [], 0.01)[0]:
-                self.output += os.read(self.terminal, 65536)
+                self.take_output(os.read(self.terminal, 65536))
 
     def press(self, keys, expected):
         self.type(keys)
@@ -70,6 +74,9 @@ class Player:
 
     def stop_output(self):
         termios.tcflow(self.far_end, termios.TCOOFF)
+
+    def start_output(self):
+        termios.tcflow(self.far_end, termios.TCOON)
 
     def saved(self):
         with open(f"{self.home}/.stay-on-the-line/week.json") as file:

@@ -1,10 +1,11 @@
 #!/usr/bin/env python3
 # Stalls the built program's terminal. Only a real one blocks the whole program in a write.
+import multiprocessing
 import re
 import signal
 import sys
 import time
-from concurrent.futures import ThreadPoolExecutor
+from concurrent.futures import ProcessPoolExecutor
 
 from player import Player
 
@@ -51,14 +52,46 @@ def a_signal_saves_the_call(number, is_paused, disturbance):
         assert player.child.wait(30) == -number, player.child.returncode
 
 
-cases = []
+def a_stall_holds_the_call(key):
+    with Player() as player:
+        start_a_call(player)
+        player.stop_output()
+        player.watch(3)
+        _, ticks = shown_letters_and_ticks(player)
+        player.type(key)
+        time.sleep(1)
+        player.start_output()
+        player.press("", "ON HOLD")
+        player.watch(3)
+        assert "ON HOLD" in player.words() and shown_letters_and_ticks(player)[1] <= ticks + 20
+        player.press("p", "│ Dearest Mabel, it")
+
+
+# It fills up in the middle of a frame. How soon depends on the system.
+def an_unread_terminal_holds_the_call():
+    with Player() as player:
+        start_a_call(player)
+        for _ in range(100):
+            player.type("\x0c")
+            time.sleep(0.05)
+
+        time.sleep(3)
+        player.press("", "ON HOLD")
+        player.press("q", "You hung up")
+        player.type("q")
+        player.watch(1)
+        assert player.child.wait(10) == 0
+
+
+cases = [(a_stall_holds_the_call, key) for key in ("", "p", " ")]
+cases.append((an_unread_terminal_holds_the_call,))
 for is_paused in (False, True):
     cases += [(a_signal_saves_the_call, signal.SIGTERM, is_paused, name) for name in disturbances]
     for number in (signal.SIGHUP, signal.SIGINT, signal.SIGQUIT):
         cases.append((a_signal_saves_the_call, number, is_paused, "nothing"))
 
 # They mostly wait, so they run side by side.
-with ThreadPoolExecutor(len(cases)) as pool:
+with ProcessPoolExecutor(len(cases), multiprocessing.get_context("fork")) as pool:
     runs = [(case, pool.submit(*case)) for case in cases]
 
 failures = [(case, run.exception()) for case, run in runs if run.exception()]
