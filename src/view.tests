@@ -614,3 +614,26 @@ test "a hang-up just after a line break hides no text without saying so" {
   expect (player.screen().count("ACK") == count) != player.shows("To read it all")
   expect not player.shows("…")
 }
+
+test "with Caps Lock on, I can steer, pause, hang up, redial and open the week" {
+  var player = Player.new()
+  player.app.game = Game.undialed(0)
+  player.press(" WWDD ")
+  player.wait(12)
+  call = player.app.game.call
+  expect call.near.tone == Tone { pitch: 8, width: :wide } and call.far.tone == call.near.tone
+  expect player.shows("20 of 575 letters 0:01.2") and player.shows("2200 Hz wide")
+  for (keys, words) in [
+    ("P", "ON HOLD"),
+    ("Q", "You hung up"),
+    ("R", "line 0 0 of"),
+    ("QN", "line 1 0 of"),
+  ] {
+    player.press(keys)
+    expect player.shows(words)
+  }
+
+  player.app.game = Game.undialed(0)
+  player.press("W")
+  expect player.shows("Credit 7:00.0 Next line 0")
+}
