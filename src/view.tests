@@ -637,3 +637,23 @@ test "with Caps Lock on, I can steer, pause, hang up, redial and open the week" 
   player.press("W")
   expect player.shows("Credit 7:00.0 Next line 0")
 }
+
+// Starts afresh and types these keys, and returns the screen a moment later, and whether it quit.
+fn after_typing(size: (Int, Int), keys: Str) -> (Text, Bool) {
+  io.remove(saved_at)
+  var player = Player.new(size)
+  player.app.game = Game.undialed(0)
+  _ = player.screen()
+  player.press(keys)
+  player.wait(2)
+  (player.screen(), player.session.has_quit())
+}
+
+test "on every screen, every capital does just what its small letter does" {
+  size = each((80, 24), (40, 8))
+  way_there = each("", " ", " d", " p", " q", "w", "w ", "w p", "w q")
+  for letter in "abcdefghijklmnopqrstuvwxyz".chars {
+    expect after_typing(size, "{way_there}{letter.upper_ascii()}")
+      == after_typing(size, "{way_there}{letter}")
+  }
+}
