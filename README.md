@@ -20,6 +20,8 @@ It needs a window of at least 72 by 22.
 | w | On the title screen, open your week |
 | n | After a week's call, go back to the week's screen |
 
+A capital does what its small letter does, so Caps Lock may be on.
+
 Blue hiss `░` jams a wide tone, amber hum `▒` jams a medium one too, and red crackle `▓` jams them all. A modem that hears nothing for 2.5 seconds goes back to the meeting pitch, `♥`. Under a minute is a good time.
 
 `┊` is the deadline for a dodge, which takes 0.8 seconds. While an earlier request is out, a new one waits up to 0.8 seconds for it, so the marker moves out by that much when you aim elsewhere. It turns red and says "too late to announce" when your countdown is too short or the modems are split. You can still try.

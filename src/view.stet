@@ -79,8 +79,8 @@ fn title_screen(edit app: App) {
   ui.spacer()
   key_help([("Space", "dial line {app.game.line}"), ("w", "a week of calls"), ("q", "quit")])
   if is_any_pressed([:char(' '), :enter]) { app.game.resume() }
-  if ui.is_pressed(:char('w')) { app.open_week() }
-  if ui.is_pressed(:char('q')) { ui.quit() }
+  if is_pressed(:char('w')) { app.open_week() }
+  if is_pressed(:char('q')) { ui.quit() }
 }
 
 fn why_no_week(problem: save.Problem) {
@@ -108,14 +108,14 @@ fn week_screen(edit app: App, week: Week) {
   action = if week.standing() is :open { "dial" } else { "set up a new week" }
   key_help([("Space", action), ("q", "quit")])
   if is_any_pressed([:char(' '), :enter]) { app.go_on() }
-  if ui.is_pressed(:char('q')) { ui.quit() }
+  if is_pressed(:char('q')) { ui.quit() }
 }
 
 // The player can't dodge noise that isn't on the screen, so the call goes on hold.
 fn too_small(edit app: App) {
   ui.text("The call is on hold until the window is at least {min_columns} by {min_rows}.")
   if app.game.phase is :live and ui.every("hold", tick_length) { app.game.pause() }
-  if ui.is_pressed(:char('q')) { app.hang_up() }
+  if is_pressed(:char('q')) { app.hang_up() }
 }
 
 fn call_screen(edit app: App) {
@@ -127,11 +127,11 @@ fn call_screen(edit app: App) {
     }
   } else {
     if ui.every("tick", tick_length) { app.tick(output.flow()) }
-    if ui.is_pressed(:char('p')) { app.game.pause() }
+    if is_pressed(:char('p')) { app.game.pause() }
     steer(edit app.game)
   }
 
-  if ui.is_pressed(:char('q')) { app.hang_up() }
+  if is_pressed(:char('q')) { app.hang_up() }
 
   game = app.game
   header(game)
@@ -165,13 +165,13 @@ fn ending_screen(edit app: App) {
   })
 
   if app.game.dialed is none {
-    if ui.is_pressed(:char('r')) { app.game = app.game.redialed() }
-    if ui.is_pressed(:char('n')) { app.game = app.game.on_next_line() }
-  } else if ui.is_pressed(:char('n')) {
+    if is_pressed(:char('r')) { app.game = app.game.redialed() }
+    if is_pressed(:char('n')) { app.game = app.game.on_next_line() }
+  } else if is_pressed(:char('n')) {
     app.back_to_week()
   }
 
-  if ui.is_pressed(:char('q')) { ui.quit() }
+  if is_pressed(:char('q')) { ui.quit() }
 }
 
 fn full_ending(game: Game, columns: Size, rows: Size) {
@@ -241,7 +241,12 @@ fn steer(edit game: Game) {
   if is_any_pressed([:char(' '), :enter]) { game.announce() }
 }
 
-fn is_any_pressed(keys: [Key]) -> Bool { keys.any(key => ui.is_pressed(key)) }
+// A capital counts as its small letter, since Caps Lock may be on.
+fn is_pressed(key: Key) -> Bool {
+  ui.is_pressed(key) or (key is :char(char) and ui.is_pressed(:char(char.upper_ascii())))
+}
+
+fn is_any_pressed(keys: [Key]) -> Bool { keys.any(key => is_pressed(key)) }
 
 fn header(game: Game) {
   ui.row(gap: 2, padding: (1, 0), () => {
