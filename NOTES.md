@@ -1,6 +1,7 @@
 # Notes
 
 ## Open questions about the spec
+- Is it enough to explain links out of the save's folder by their usual paths? With no more access, the game can't look up the working folder, or links on the way to the save's. So a letter still gets "access is denied" and a "Limits" line if two or more links elsewhere lead to the link out, or if it's in a linked subfolder and its path is neither in full nor from the home folder. And `.stay-on-the-line/SUB/FILE` is refused from any working folder, if the save's SUB is a link out.
 - Should an ending scroll? A letter of your own may not fit, but the keys are to stay the same. For now the ending shows the text's end, and q prints all of it.
 - Should a byte-order mark be dropped from your letter? Every code point counts, so for now it's sent, as one unseen letter.
 - May `--letter` name the week's save? A week would then either change your file or go unsaved, against rule 13 or 14. For now it's refused.
@@ -69,7 +70,7 @@ While an earlier request is out, mine waits for the rest of that round trip, up 
 - What's left has 1 to 2,000 letters. Each code point is one, and so is a line break.
 - The title screen gives its count and none of its text, even after `w` has found a bad save. After a call, r and n both send it again.
 - A file that's refused gets one line on standard error, which names it and says why, and exit status 1. The game doesn't open.
-- It's refused if it can't be read, isn't a plain file or a link to one, is over 1,000,000 bytes, isn't UTF-8 or is the week's save, or if the letter is empty, too long or has another control character.
+- It's refused if it can't be read, isn't a plain file or a link to one, is behind a link out of the save's folder, is over 1,000,000 bytes, isn't UTF-8 or is the week's save, or if the letter is empty, too long or has another control character.
 - The control characters are U+0000 to U+001F and U+007F to U+009F. A CR with no LF after it is one, even at the very end.
 - On the wire, a line break shows as `↵`.
 - If an ending has no room for all that arrived, it shows the end of it, and says how to read it all. Mabel's answer and your best time stay in view.
@@ -100,5 +101,6 @@ While an earlier request is out, mine waits for the rest of that round trip, up 
 - Only one copy has the week open, from its `w` until it ends, even by a kill. Meanwhile `w` in another says so on the title screen, changes nothing, and can be tried again. A save that's refused isn't open.
 - A week opens even if its folder can't be made or locked. Then, or if the folder is removed, a second copy can open one too. So saving fails while another copy has the folder, or if the save is a week that this copy neither opened nor saved.
 - If the save can't be read or makes no sense, `w` says so, names it and leaves it untouched. There's no week until it's mended or removed, but single calls work.
+- If the save is a link out of its folder, `w` says so, and that the whole folder can be linked instead. The link and its target are never read or changed, even if it appears during a week. A link that stays in the folder is followed.
 - A save makes no sense if it isn't a plain file, is over a megabyte, or has an unknown field, a number out of range, or numbers that disagree, such as a credit that doesn't match its dials and times.
 - If saving fails, or there's no home folder, you're told until a save works, and can play on. Leaving between calls saves only if the last save failed, and says so if it fails again.

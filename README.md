@@ -33,7 +33,7 @@ Write a letter, start the game with `--letter FILE`, and hand the keyboard to th
 
 The file is UTF-8. It's read once, at the start, and never changed. CR LF becomes a line break, a tab becomes a space, and spaces and line breaks at the very end are dropped. What's left may have 1 to 2,000 letters, where each Unicode code point or line break counts as one.
 
-A file is refused if it can't be read, isn't a plain file, is over a megabyte, isn't UTF-8 or is the week's save, or if the letter is empty, is too long or has any other control character. Then the game doesn't open, one line on standard error says why, and the exit status is 1.
+A file is refused if it can't be read, isn't a plain file, is over a megabyte, isn't UTF-8, is the week's save or is a link out of the save's folder, or if the letter is empty, is too long or has any other control character. Then the game doesn't open, one line on standard error says why, and the exit status is 1.
 
 A taller window shows more lines of the letter as it arrives. If the ending has no room for it all, it shows the end, and q prints the whole text.
 
@@ -52,6 +52,8 @@ From Tuesday, an aunt picks up the extension. For 4 seconds she's crackle on eve
 | Friday | 10 seconds | a narrow tone |
 
 The week and your best are saved in `~/.stay-on-the-line/week.json`, at each new week, dial and call's end. `w` returns to that week, whatever `--line` says. Remove the file to start afresh. A single call saves nothing.
+
+The game doesn't follow a link that's in `~/.stay-on-the-line` and leads out of it, whether it's the save or your letter. To keep the save elsewhere, link the whole folder instead. For a letter, name the file that the link leads to.
 
 Only one copy of the game has the week open, from its `w` until it ends. Another can play single calls meanwhile.
 
@@ -108,10 +110,10 @@ The proofs stop at those rules. These gaps apply to all of them:
 - The tags, the legend, the countdown that's shown, the newest text in the live panel, the other screens and keys, the clock, Mabel's answer, the random choice of a line, and the text and time that are shown when a call ends or you leave.
 - The aunt's times, her gap and her tag. On the lines that were tried, careful steering wins a week, and none loses it.
 - The week's screens and keys, and that they hand the week on from each call to the next. Drawn weeks, with quits and kills, are compared with a plain ledger, which is how "coming back changes nothing" is checked from end to end.
-- Saving after Ctrl-C, SIGTERM or a closed terminal, on a slow or full disk, and after a signal while the terminal has stalled. Refusing a damaged save.
+- Saving after Ctrl-C, SIGTERM or a closed terminal, on a slow or full disk, and after a signal while the terminal has stalled. Refusing a damaged save, or one that's a link out of its folder.
 - A stall holds the call until you go on, whatever you type in it, and a terminal that's only slow causes no hold.
 - Only one copy has the week open, and none undoes another's save. Drawn runs of three copies include kills, and a folder that's removed or can't be made.
 - Which files `--letter` refuses, and what it says. Your letter on the title screen, the wire and the ending. That a week's save is the same with or without it.
 
 ## The code
-In src/, tone, noise and bands describe the line. protocol, near and far are the modems, and call joins them and has most of the claims. deadline places the marker, and decides when it warns. dodge and recovery hold the proofs about dodging and meeting again, and the game doesn't run them. game adds the player. letters, night and aunt describe the five nights, week has the card and the week's rules, and save keeps it in a file. own_letter reads your letter, and both it and save read through plain_file. app joins a week's calls, and decides when to save. view, week_view, scope, link and report draw it, and output queues what they draw, so that the terminal can't block the game.
+In src/, tone, noise and bands describe the line. protocol, near and far are the modems, and call joins them and has most of the claims. deadline places the marker, and decides when it warns. dodge and recovery hold the proofs about dodging and meeting again, and the game doesn't run them. game adds the player. letters, night and aunt describe the five nights, week has the card and the week's rules, and save keeps it in a file. own_letter reads your letter, and both it and save read through plain_file, once symlinks has found no link out of the save's folder. app joins a week's calls, and decides when to save. view, week_view, scope, link and report draw it, and output queues what they draw, so that the terminal can't block the game.

@@ -32,6 +32,7 @@ fn parse(contents: [u8]) -> Letter fails Refusal {
 }
 
 pub fn read(file: Path) -> Letter fails Refusal {
+  if save.is_link_out(file) { fail Refusal { reason: save.link_out_reason } }
   if save.is_at(file) {
     fail Refusal { reason: "it's the week's save, which the game changes" }
   }

@@ -5,9 +5,10 @@ import json
 import settings
 import unix { Metadata }
 import ./plain_file
+import ./symlinks
 import ./week { Week }
 
-pub type Cause = file | another_copy
+pub type Cause = file | another_copy | link_out
 
 // Why the save couldn't be read or written, in words for the player.
 pub data Problem { message: Text, cause: Cause = :file }
@@ -41,10 +42,18 @@ fn folder() -> Path? {
 
 fn week_file(place: Path) -> Path { "{place}/week.json" }
 
+pub const link_out_reason = "it's a link out of the save's folder"
+
+// The limits don't let the program follow such a link, so ask this before any other look at a file.
+pub fn is_link_out(file: Path) -> Bool {
+  (folder() is some(place) and symlinks.leads_out(file, place)) catch _ { false }
+}
+
 // Whether this file is the save, by any name. A save that can't be looked up doesn't count, since
 // `read` would refuse it, and so it wouldn't be replaced.
 pub fn is_at(file: Path) -> Bool {
-  (folder() is some(place) and io.is_same_file(file, week_file(place))) catch _ { false }
+  saved = week_file((folder() catch _ { none }) else return false)
+  not is_link_out(saved) and (io.is_same_file(file, saved) catch _ { false })
 }
 
 fn encode(week: Week) -> Text {
@@ -57,10 +66,19 @@ fn encode(week: Week) -> Text {
 // This tests Week's claims, so it refuses numbers that disagree.
 fn decode(saved: [u8]) -> Week { json.decode_saved<Week>(saved) }
 
+// Returns none if the file is missing.
+fn contents_of(file: Path) -> List<u8>? fails Problem {
+  if is_link_out(file) {
+    fail Problem { message: "{file.display()}: {link_out_reason}", cause: :link_out }
+  }
+
+  plain_file.read(file) catch e { fail Problem { message: e.unquoted() } }
+}
+
 // Returns none if no week has been saved.
 pub fn read() -> Week? fails Problem {
   file = week_file(try folder())
-  saved = try (plain_file.read(file) catch e { fail Problem { message: e.unquoted() } })
+  saved = try contents_of(file)
   decode(saved) catch _ {
     fail Problem { message: "{file.display()}: it's damaged, or makes no sense" }
   }
@@ -93,7 +111,7 @@ pub fn open() -> Week? fails Problem {
 }
 
 fn has_anothers_week(place: Path) -> Bool {
-  saved = plain_file.read(week_file(place)) else return false
+  saved = contents_of(week_file(place)) else return false
   week = decode(saved) catch _ { return false }
   not ThisCopy.knows(week)
 }

@@ -98,3 +98,18 @@ test "with no home folder there's no save, and none can be made" {
   expect read() is none
   expect write(Week.new(0)) fails Problem { message: "HOME isn't set", cause: :file }
 }
+
+test "a save that has become a link out is neither read nor written" {
+  write(Week.new(0))
+  io.rename(saved_at, "/home/walter/moved.json")
+  file_details.make_symlink("/home/walter/moved.json", saved_at)
+  expect read() fails Problem { cause: :link_out, .. }
+  expect write(Week.new(1)) fails Problem { cause: :link_out, .. }
+  expect decode(io.read(saved_at)) == Week.new(0)
+}
+
+test "a save that's a loop of links is refused, but not as a link out" {
+  io.make_folders(save_folder)
+  file_details.make_symlink(saved_at, saved_at)
+  expect read() fails Problem { cause: :file, .. }
+}

@@ -90,6 +90,11 @@ fn why_no_week(problem: save.Problem) {
       ui.text(problem.message)
       ui.text("To play a week, mend or remove it, and press w again.")
     }
+    :link_out => {
+      ui.text("The save is a link that the game can't follow.", style: alarm)
+      ui.text(problem.message)
+      ui.text("You can link the whole folder instead, and press w again.")
+    }
     :another_copy => {
       ui.text("The week is open in another copy of the game.", style: alarm)
       ui.text("To play it here, quit that copy, and press w again.")
