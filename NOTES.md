@@ -3,7 +3,6 @@
 ## Open questions about the spec
 - Is it enough to explain links out of the save's folder by their usual paths? With no more access, the game can't look up the working folder, or links on the way to the save's. So a letter still gets "access is denied" and a "Limits" line if two or more links elsewhere lead to the link out, or if it's in a linked subfolder and its path is neither in full nor from the home folder. And `.stay-on-the-line/SUB/FILE` is refused from any working folder, if the save's SUB is a link out.
 - Should an ending scroll? A letter of your own may not fit, but the keys are to stay the same. For now the ending shows the text's end, and q prints all of it.
-- Should a byte-order mark be dropped from your letter? Every code point counts, so for now it's sent, as one unseen letter.
 - May `--letter` name the week's save? A week would then either change your file or go unsaved, against rule 13 or 14. For now it's refused.
 
 ## Rules that must always hold
@@ -66,7 +65,7 @@ While an earlier request is out, mine waits for the rest of that round trip, up 
 - The picture comes back 0.2 seconds after output flows again. Until then, no key takes the call off hold, and Ctrl-Z does nothing. Other keys work, so q hangs up, and a dial costs its fee.
 
 ### A letter of your own
-- `--letter FILE` is read once, at the start, as UTF-8. CR LF becomes a line break, a tab becomes a space, and spaces and line breaks at the very end are dropped. Other blanks, such as a no-break space, stay.
+- `--letter FILE` is read once, at the start, as UTF-8. One byte-order mark at the very start is dropped, and any other is a letter. CR LF becomes a line break, a tab becomes a space, and spaces and line breaks at the very end are dropped. Other blanks, such as a no-break space, stay.
 - What's left has 1 to 2,000 letters. Each code point is one, and so is a line break.
 - The title screen gives its count and none of its text, even after `w` has found a bad save. After a call, r and n both send it again.
 - A file that's refused gets one line on standard error, which names it and says why, and exit status 1. The game doesn't open.

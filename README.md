@@ -31,7 +31,7 @@ If the terminal stops taking output, as over a frozen ssh link, the clock stops,
 ## A letter of your own
 Write a letter, start the game with `--letter FILE`, and hand the keyboard to the person that it's for. The title screen says how many letters it has, and shows none of it. Every single call sends it, on any line, and after r and n too. The week keeps its own five letters.
 
-The file is UTF-8. It's read once, at the start, and never changed. CR LF becomes a line break, a tab becomes a space, and spaces and line breaks at the very end are dropped. What's left may have 1 to 2,000 letters, where each Unicode code point or line break counts as one.
+The file is UTF-8. It's read once, at the start, and never changed. One byte-order mark at its very start is dropped. CR LF becomes a line break, a tab becomes a space, and spaces and line breaks at the very end are dropped. What's left may have 1 to 2,000 letters, where each Unicode code point or line break counts as one.
 
 A file is refused if it can't be read, isn't a plain file, is over a megabyte, isn't UTF-8, is the week's save or is a link out of the save's folder, or if the letter is empty, is too long or has any other control character. Then the game doesn't open, one line on standard error says why, and the exit status is 1.
 

@@ -4,6 +4,7 @@ import ./plain_file
 import ./save
 
 const max_letters = 2000
+const byte_order_mark = "\u{feff}"
 
 pub type Letter = List<Char> where 1 <= it.size <= max_letters
 
@@ -14,7 +15,7 @@ fn is_control(char: Char) -> Bool { Int(char) is 0..=0x1f | 0x7f..=0x9f }
 
 fn parse(contents: [u8]) -> Letter fails Refusal {
   written = contents.utf8() else fail Refusal { reason: "it isn't UTF-8" }
-  text = written.replace("\r\n", "\n").replace("\t", " ")
+  text = written.trim_prefix(byte_order_mark).replace("\r\n", "\n").replace("\t", " ")
   letter = text.trim_end_chars(ascii_set(" \n")).char_list()
   if letter.first_where(char => char != '\n' and is_control(char)) is some(control) {
     code = Int(control).hex(4).upper_ascii()

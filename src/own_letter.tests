@@ -23,8 +23,15 @@ test "line breaks and tabs are tidied, and only the very end is trimmed" {
   expect verdict_on("\n\t a \n\nb\t\n\t") == "\n  a \n\nb"
 }
 
+test "one byte-order mark at the very start is dropped" {
+  expect verdict_on("\u{feff}Be mine") == "Be mine"
+  expect verdict_on("\u{feff}{"x".repeat(2000)}") == "x".repeat(2000)
+  expect verdict_on("\u{feff}\r\n") == "refused: the letter is empty"
+  expect verdict_on("\u{feff}\u{feff}x") == "\u{feff}x"
+}
+
 test "every other code point is kept, even one that can't be seen" {
-  text = each("\u{feff}a", "a\u{a0}", "e\u{300}", "a\u{2028}", "👩\u{200d}💻", "\u{200f}א")
+  text = each("a\u{feff}b", "a\u{a0}", "e\u{300}", "a\u{2028}", "👩\u{200d}💻", "\u{200f}א")
   expect verdict_on(text) == text
 }
 
