@@ -10,7 +10,8 @@ pub fn outcome(game: Game) -> Text {
   time = stopwatch(game.call.time())
   arrived = game.call.far.received.size
   if game.phase is :delivered {
-    return "Delivered in {time}: all {arrived} letters, on line {game.line}."
+    count: Text = if arrived == 1 { "1 letter" } else { "all {arrived} letters" }
+    return "Delivered in {time}: {count}, on line {game.line}."
   }
 
   cause = if game.phase is :cut_off { "You were cut off" } else { "You hung up" }

@@ -67,3 +67,9 @@ test "in a week, the outcome gives the call's time, and Mabel's answer goes by t
   expect outcome(game) == "Delivered in 0:01.2: all 566 letters, on line 1."
   expect answer(game).starts_with(expected)
 }
+
+test "a delivered letter of one is 1 letter" {
+  (letter, count) = each(("x", "1 letter"), ("xo", "all 2 letters"))
+  expect outcome(played(Game.new(0, letter.char_list()), :narrow))
+    == "Delivered in 0:01.2: {count}, on line 0."
+}
