@@ -7,7 +7,7 @@ A game for the terminal. You are Walter, a modem, sending a love letter to Mabel
     tmp/main --line 42            # a line, from 0 to 9999, always has the same noise and letter
     tmp/main --letter mine.txt    # sends your own letter in place of the line's
 
-It needs a window of at least 72 by 22.
+It needs a window of at least 72 by 22. Keys must come from the terminal, so with standard input piped or redirected, it says so and exits with 1.
 
 | Key | What it does |
 |-|-|

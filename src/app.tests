@@ -395,3 +395,13 @@ test "--help describes --letter" with scenarios {
     expect help.words().list().join(" ").contains("--letter FILE send your own letter")
   })
 }
+
+test "with standard input piped, the game doesn't open, and says why" with scenarios {
+  input = each("", "w ")
+  on_machine(() => {
+    program = start_command("", piped_input: input.bytes, has_terminal: true)
+    expect program.wait_for_exit(5s) == 1
+    expect program.terminal_output().lines()
+      == ["stay-on-the-line: keys must come from the terminal, not a pipe or a file"]
+  })
+}

@@ -76,6 +76,10 @@ fn main() -> u8 {
     }
   }
 
+  if Terminal.is_terminal(:output) and not Terminal.is_terminal(:input) {
+    return io.report(1, "stay-on-the-line: keys must come from the terminal, not a pipe or a file")
+  }
+
   var app = App.new(Game.undialed(options.line else Random.below(line_count), letter))
   ending = run_on_screen(edit app) catch e {
     return io.report(1, "stay-on-the-line: can't use the terminal: {e}")
