@@ -2,8 +2,6 @@
 
 ## Open questions about the spec
 - Is it enough to explain links out of the save's folder by their usual paths? With no more access, the game can't look up the working folder, or links on the way to the save's. So a letter still gets "access is denied" and a "Limits" line if two or more links elsewhere lead to the link out, or if it's in a linked subfolder and its path is neither in full nor from the home folder. And `.stay-on-the-line/SUB/FILE` is refused from any working folder, if the save's SUB is a link out.
-- Should an ending scroll? A letter of your own may not fit, but the keys are to stay the same. For now the ending shows the text's end, and q prints all of it.
-- May `--letter` name the week's save? A week would then either change your file or go unsaved, against rule 13 or 14. For now it's refused.
 
 ## Rules that must always hold
 1. What has arrived is always an exact beginning of my letter. Nothing is doubled, skipped or taken back.
@@ -72,7 +70,7 @@ While an earlier request is out, mine waits for the rest of that round trip, up 
 - It's refused if it can't be read, isn't a plain file or a link to one, is behind a link out of the save's folder, is over 1,000,000 bytes, isn't UTF-8 or is the week's save, or if the letter is empty, too long or has another control character.
 - The control characters are U+0000 to U+001F and U+007F to U+009F. A CR with no LF after it is one, even at the very end.
 - On the wire, a line break shows as `↵`.
-- If an ending has no room for all that arrived, it shows the end of it, and says how to read it all. Mabel's answer and your best time stay in view.
+- If an ending has no room for all that arrived, it shows the end of it, doesn't scroll, and says how to read it all. Mabel's answer and your best time stay in view.
 
 ### The week
 - `w` on the title screen opens the saved week, whatever `--line` says. With no save, it starts one on the title screen's line.

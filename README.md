@@ -35,7 +35,7 @@ The file is UTF-8. It's read once, at the start, and never changed. One byte-ord
 
 A file is refused if it can't be read, isn't a plain file, is over a megabyte, isn't UTF-8, is the week's save or is a link out of the save's folder, or if the letter is empty, is too long or has any other control character. Then the game doesn't open, one line on standard error says why, and the exit status is 1.
 
-A taller window shows more lines of the letter as it arrives. If the ending has no room for it all, it shows the end, and q prints the whole text.
+A taller window shows more lines of the letter as it arrives. In a small one, short lines can pass unseen. If the ending has no room for it all, it shows the end, and q prints the whole text.
 
 ## A week of calls
 Press `w` on the title screen for five nights, Monday to Friday, with a letter each and one phone card. The card holds 7 minutes. Dialing costs 5 seconds, then the credit runs down with the call's clock, and at zero you're cut off. If you hang up, Mabel keeps what she has, and your next call goes on from there, on the next line.
