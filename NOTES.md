@@ -94,9 +94,9 @@ While an earlier request is out, mine waits for the rest of that round trip, up 
 - The week and your best are saved at each new week, dial and call's end. Ctrl-C, a closed terminal, SIGTERM, SIGHUP, SIGINT and SIGQUIT end a call as hanging up does. A signal saves it within 3 seconds even if the terminal has stalled, though the program then takes longer to end.
 - A call waits for its dial to be saved. However slow the disk is, only its first tick falls due meanwhile.
 - Killing the program loses only the call in progress. Its fee stays paid, and its line stays used.
-- The save is read only when you press `w`.
+- The week is loaded only when you press `w`.
 - Only one copy has the week open, from its `w` until it ends, even by a kill. Meanwhile `w` in another says so on the title screen, changes nothing, and can be tried again. A save that's refused isn't open.
-- A week opens even if its folder can't be made or locked. Then, or if the folder is removed, a second copy can open one too. So saving fails while another copy has the folder, or if the save is a week that this copy neither opened nor saved.
+- A week opens even if its folder can't be made or locked. Then, or if the folder is removed, a second copy can open one too. So saving fails while another copy has the folder, or if the save can't be read, or is a week that this copy neither opened nor saved.
 - If the save can't be read or makes no sense, `w` says so, names it and leaves it untouched. There's no week until it's mended or removed, but single calls work.
 - If the save is a link out of its folder, `w` says so, and that the whole folder can be linked instead. The link and its target are never read or changed, even if it appears during a week. A link that stays in the folder is followed.
 - A save makes no sense if it isn't a plain file, is over a megabyte, or has an unknown field, a number out of range, or numbers that disagree, such as a credit that doesn't match its dials and times.

@@ -20,7 +20,7 @@ pub fn App.new(take game: Game) -> App { App { game } }
 
 pub fn App.open_week(edit self) {
   // A save is never replaced here, whether or not it can be read.
-  claim before save.write(_) { save.open returned none }
+  claim before save.write(_) { save.read returned none }
 
   saved = save.open() catch problem {
     @unopened = problem

@@ -6,9 +6,9 @@ import terminal { Screen }
 import ./game { Flow }
 import ./protocol { tick_length }
 
-// The terminal has stalled if it refuses output for `offer_time`, and has taken none for
+// The terminal has stalled if it refuses two offers of output in a row, and has taken none for
 // `stall_time`. So after a pause, when nothing was written, a stall shows almost at once.
-const offer_time = 50ms
+const offer_time = 40ms
 const stall_time = 1s
 
 // A stall lasts this long after the terminal takes a byte again, and the picture waits. That lets
@@ -71,7 +71,9 @@ pub fn keep_sending() {
   while tasks.may_wait() and changed.wait_until(() => flow() is not :caught_up) {
     if not offer(Outbox.unsent()) {
       if Clock.monotonic() - last_taken < stall_time { continue }
-      wait_out_stall()
+
+      // The first offer may have run out of time only because the machine was busy.
+      if not offer(Outbox.unsent()) { wait_out_stall() }
     }
 
     last_taken = Clock.monotonic()

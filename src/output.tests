@@ -255,3 +255,14 @@ test "a terminal that's slow, or that hiccups, causes no hold" {
     expect not screen_words().contains("ON HOLD")
   })
 }
+
+test "one write that runs out of time, as on a busy machine, causes no hold" {
+  in_a_call("w ", () => {
+    press("p", 5s)
+    Valve.set(0)
+    press("p", offer_time + 1ms)
+    Valve.set(plenty)
+    wait(1s)
+    expect not screen_words().contains("ON HOLD")
+  })
+}

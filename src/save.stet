@@ -100,7 +100,7 @@ fn lock_folder(place: Path) fails Problem {
 
 // Reads the week, which is then this copy's until it ends. Returns none if no week has been saved.
 pub fn open() -> Week? fails Problem {
-  lock_folder(try folder())
+  if folder() is some(place) { lock_folder(place) }
   saved = read() catch problem {
     ThisCopy.drop_lock()
     fail problem
@@ -120,8 +120,9 @@ fn has_anothers_week(place: Path) -> Bool {
 pub fn write(week: Week) fails Problem {
   place = folder() else fail Problem { message: "HOME isn't set" }
   as_cleanup(() => {
-    // The folder may be newer than this copy's week, and then another may have got there first.
     io.make_folders(place)
+
+    // If the folder was made after this copy opened its week, another may have got there first.
     lock_folder(place)
     if has_anothers_week(place) {
       fail Problem { message: "another copy of the game has saved a week", cause: :another_copy }
