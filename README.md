@@ -53,7 +53,7 @@ From Tuesday, an aunt picks up the extension. For 4 seconds she's crackle on eve
 
 The week and your best are saved in `~/.stay-on-the-line/week.json`, at each new week, dial and call's end. `w` returns to that week, whatever `--line` says. Remove the file to start afresh. A single call saves nothing.
 
-The game doesn't follow a link that's in `~/.stay-on-the-line` and leads out of it, whether it's the save or your letter. To keep the save elsewhere, link the whole folder instead. For a letter, name the file that the link leads to.
+The game doesn't follow a link that's in `~/.stay-on-the-line` and leads out of it, whether it's the save or your letter. To keep the save elsewhere, link the whole folder instead. For a letter, name the file that the link leads to. The game explains such a link only by its usual paths. A letter that reaches one in a roundabout way gets "access is denied" and a "Limits" line, and if the save's SUB is a link out, `.stay-on-the-line/SUB/FILE` is refused from any working folder.
 
 Only one copy of the game has the week open, from its `w` until it ends. Another can play single calls meanwhile.
 
