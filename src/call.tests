@@ -1,34 +1,23 @@
 import ./link
 import ./noise { quiet, spoils }
 import ./palette { alarm }
+import ./playing { pass_ticks }
 import ./protocol { round_trip_ticks }
-import ./tone { pitch_count }
+import ./samples { crackle_on, high, low, storm }
 
 // No two letters are alike, so one that's doubled or skipped always shows.
 const alphabet = "abcdefghijklmnopqrstuvwxyzABCDEFGHIJKLMNOPQRSTUVWXYZ0123456789àéîõü♥"
-const high = Tone { pitch: 10, width: :medium }
-const low = Tone { pitch: 2, width: :narrow }
-const storm = Spectrum { pitches: [:crackle; pitch_count] }
 
-fn Call.pass(edit self, ticks: Int, noise: Spectrum) {
-  for _ in 0..ticks { @tick(noise) }
-}
-
-fn connected() -> Call {
-  var call = Call.new(alphabet.char_list())
-  call.pass(round_trip_ticks, quiet)
+// Mabel has just answered the first screech.
+pub fn connected(letter: Str = alphabet) -> Call {
+  var call = Call.new(letter.char_list())
+  pass_ticks(edit call, round_trip_ticks, quiet)
   call
-}
-
-fn crackle_on(tone: Tone) -> Spectrum {
-  var spectrum = quiet
-  spectrum.pitches[tone.pitch] = :crackle
-  spectrum
 }
 
 test "a quiet line delivers the letter, four letters to a round trip" {
   var call = Call.new("Dearest Ada".char_list())
-  call.pass(8 + 8 + 8 + 3, quiet)
+  pass_ticks(edit call, 8 + 8 + 8 + 3, quiet)
   expect call.far.received == "Dearest ".char_list() and not call.is_delivered()
   call.tick(quiet)
   expect call.is_delivered() and call.time() == 2.8s
@@ -41,7 +30,7 @@ test "a call goes on from just what Mabel has kept, and otherwise starts like an
 
   // An acknowledgement doesn't say how much she has, so the near modem has to know already.
   call.ask_for(high)
-  call.pass(round_trip_ticks + crossing_ticks, quiet)
+  pass_ticks(edit call, round_trip_ticks + crossing_ticks, quiet)
   expect call.far.received == "abcdefghijklmnopq".char_list()
 }
 
@@ -49,16 +38,16 @@ test "a wider tone carries more" {
   (width, letters) = each((tone.Width.medium, 12), (tone.Width.wide, 20))
   var call = connected()
   call.ask_for(Tone { pitch: 6, width })
-  call.pass(2 * round_trip_ticks, quiet)
+  pass_ticks(edit call, 2 * round_trip_ticks, quiet)
   expect call.far.received.size == letters
 }
 
 test "a lost reply causes a retry, which doubles nothing" {
   var call = connected()
-  call.pass(4, quiet)
-  call.pass(4, storm)
+  pass_ticks(edit call, 4, quiet)
+  pass_ticks(edit call, 4, storm)
   expect call.outbound?.content == :text(0, "abcd".char_list())
-  call.pass(12, quiet)
+  pass_ticks(edit call, 12, quiet)
   expect call.far.received == "abcdefgh".char_list()
 }
 
@@ -75,13 +64,13 @@ test "one tick of noise, anywhere in a round trip, loses the piece or its reply"
 
 test "a dodge announced a round trip before the noise works, whatever was crossing" {
   var call = connected()
-  call.pass(each(0..8), quiet)
+  pass_ticks(edit call, each(0..8), quiet)
   call.ask_for(high)
-  call.pass(round_trip_ticks, quiet)
+  pass_ticks(edit call, round_trip_ticks, quiet)
   expect call.near.tone == high and call.far.tone == high
 
   before = call.far.received.size
-  call.pass(round_trip_ticks, crackle_on(meeting_tone))
+  pass_ticks(edit call, round_trip_ticks, crackle_on(meeting_tone))
   expect call.far.received.size == before + 12
 }
 
@@ -89,15 +78,15 @@ test "a late dodge leaves the ends apart, until each has waited out the silence"
   clear_ticks = each(4..8)
   var call = connected()
   call.ask_for(high)
-  call.pass(clear_ticks, quiet)
-  call.pass(8 - clear_ticks, crackle_on(meeting_tone))
+  pass_ticks(edit call, clear_ticks, quiet)
+  pass_ticks(edit call, 8 - clear_ticks, crackle_on(meeting_tone))
   expect call.near.tone == meeting_tone and call.far.tone == high
 
-  call.pass(20, quiet)
+  pass_ticks(edit call, 20, quiet)
   expect call.near.is_searching() and call.far.tone == high
   call.tick(quiet)
   expect call.far.tone == meeting_tone
-  call.pass(2 * round_trip_ticks, quiet)
+  pass_ticks(edit call, 2 * round_trip_ticks, quiet)
   expect not call.near.is_searching()
 }
 
@@ -105,10 +94,10 @@ test "a dodge that's later still moves neither end, and is tried again" {
   clear_ticks = each(0..4)
   var call = connected()
   call.ask_for(high)
-  call.pass(clear_ticks, quiet)
-  call.pass(8 - clear_ticks, crackle_on(meeting_tone))
+  pass_ticks(edit call, clear_ticks, quiet)
+  pass_ticks(edit call, 8 - clear_ticks, crackle_on(meeting_tone))
   expect call.near.tone == meeting_tone and call.far.tone == meeting_tone
-  call.pass(round_trip_ticks, quiet)
+  pass_ticks(edit call, round_trip_ticks, quiet)
   expect call.near.tone == high and call.far.tone == high
 }
 
@@ -116,50 +105,50 @@ test "a dodge that's later still moves neither end, and is tried again" {
 fn answering_on(tone: Tone) -> Call {
   var call = connected()
   call.ask_for(tone)
-  call.pass(round_trip_ticks + crossing_ticks, quiet)
+  pass_ticks(edit call, round_trip_ticks + crossing_ticks, quiet)
   call
 }
 
 test "the answer to an earlier request doesn't cancel a move that's waiting its turn" {
   home = each(meeting_tone, low)
   var call = answering_on(home)
-  call.pass(8, storm)
+  pass_ticks(edit call, 8, storm)
   call.ask_for(high)
   call.ask_for(meeting_tone)
-  call.pass(round_trip_ticks, storm)
+  pass_ticks(edit call, round_trip_ticks, storm)
 
   // The second request gets through. The countdown runs out, and drops it on any other tone.
-  call.pass(5, quiet)
+  pass_ticks(edit call, 5, quiet)
   expect (call.near.wanted is none) == (home != meeting_tone)
   expect call.inbound?.content == :moving(meeting_tone)
 
   call.ask_for(high)
   call.ask_for(meeting_tone)
-  call.pass(2 * round_trip_ticks, quiet)
+  pass_ticks(edit call, 2 * round_trip_ticks, quiet)
   expect call.near.tone == meeting_tone and call.far.tone == meeting_tone
 }
 
 test "a move can be taken back after the countdown, while its request or the answer is crossing" {
   var call = connected()
-  call.pass(24, storm)
+  pass_ticks(edit call, 24, storm)
   call.ask_for(high)
-  call.pass(each(1..8), quiet)
+  pass_ticks(edit call, each(1..8), quiet)
   expect call.near.wanted == high and call.near.tone == meeting_tone
 
   call.ask_for(meeting_tone)
-  call.pass(2 * round_trip_ticks, quiet)
+  pass_ticks(edit call, 2 * round_trip_ticks, quiet)
   expect call.near.tone == meeting_tone and call.far.tone == meeting_tone
 }
 
 test "a dropped move can be taken back, until its request reaches Mabel" {
   var call = answering_on(low)
-  call.pass(20, storm)
+  pass_ticks(edit call, 20, storm)
   call.ask_for(high)
-  call.pass(each(1..crossing_ticks), quiet)
+  pass_ticks(edit call, each(1..crossing_ticks), quiet)
   expect call.near.wanted is none and call.near.tone == meeting_tone
 
   call.ask_for(meeting_tone)
-  call.pass(2 * round_trip_ticks, quiet)
+  pass_ticks(edit call, 2 * round_trip_ticks, quiet)
   expect call.near.tone == meeting_tone and call.far.tone == meeting_tone
 }
 
@@ -169,9 +158,9 @@ type Step = ask(Tone) | calm(Span) | burst(Span) | noisy(Span, Spectrum)
 fn Call.take_step(edit self, step: Step) {
   match step {
     :ask(tone) => @ask_for(tone)
-    :calm(ticks) => @pass(ticks, quiet)
-    :burst(ticks) => @pass(ticks, storm)
-    :noisy(ticks, noise) => @pass(ticks, noise)
+    :calm(ticks) => pass_ticks(edit self, ticks, quiet)
+    :burst(ticks) => pass_ticks(edit self, ticks, storm)
+    :noisy(ticks, noise) => pass_ticks(edit self, ticks, noise)
   }
 }
 
@@ -189,7 +178,7 @@ test "whatever has happened, eight quiet seconds get the letter going again" (st
   var call = Call.new(alphabet.repeat(100).char_list())
   for step in steps.first_items(60) { call.take_step(step) }
   before = call.far.received.size
-  call.pass(80, quiet)
+  pass_ticks(edit call, 80, quiet)
   expect call.near.tone == call.far.tone and not call.near.is_searching()
   expect call.far.received.size > before
 }
@@ -208,9 +197,9 @@ test "noise that leaves the tone alone never spoils a dodge" (moves: List<(Span,
   var call = connected()
   for (wait, target, noise) in moves {
     spared = sparing(noise, call.near.tone)
-    call.pass(wait, spared)
+    pass_ticks(edit call, wait, spared)
     call.ask_for(target)
-    call.pass(round_trip_ticks, spared)
+    pass_ticks(edit call, round_trip_ticks, spared)
     expect call.near.tone == target and call.far.tone == target
   }
 }
@@ -221,8 +210,7 @@ test "whatever has happened, if the status gives no warning then a dodge on clea
   target: Tone,
   noise: Spectrum,
 ) {
-  var call = Call.new(alphabet.repeat(100).char_list())
-  call.pass(round_trip_ticks, quiet)
+  var call = connected(alphabet.repeat(100))
   for step in steps {
     call.take_step(step)
     status = link.status(call, target)
@@ -265,7 +253,7 @@ fn moments(troubles: [Trouble]) -> List<Call> {
 fn is_answered(call: Call) -> Bool {
   reply = call.inbound else return false
   var trial = copy call
-  trial.pass(crossing_ticks - reply.ticks_crossed, quiet)
+  pass_ticks(edit trial, crossing_ticks - reply.ticks_crossed, quiet)
   trial.near.silence == 0
 }
 

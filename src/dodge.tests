@@ -1,17 +1,10 @@
 import ./game { Game }
 import ./link
 import ./noise { quiet }
-import ./playing { announce_at, wait_until }
-import ./tone { pitch_count }
+import ./playing { announce_at, pass_ticks, wait_until }
+import ./samples { crackle_on, high, low, storm }
 
-const high = Tone { pitch: 10, width: :medium }
-const low = Tone { pitch: 2, width: :narrow }
-const storm = Spectrum { pitches: [:crackle; pitch_count] }
 const calm = List.filled(8, quiet)
-
-fn Call.wait(edit self, ticks: Int, noise: Spectrum) {
-  for _ in 0..ticks { @tick(noise) }
-}
 
 fn Call.tones(self) -> (Tone, Tone) { (@near.tone, @far.tone) }
 
@@ -19,14 +12,14 @@ fn Call.tones(self) -> (Tone, Tone) { (@near.tone, @far.tone) }
 fn settled_on(tone: Tone) -> Call {
   var call = Call.new(List.filled(2000, Char('x')))
   call.ask_for(tone)
-  call.wait(8, quiet)
+  pass_ticks(edit call, 8, quiet)
   call
 }
 
 test "after a jam, a dodge needs 0.8 seconds on the countdown" {
   (ticks_left, tone) = each((8, low), (7, meeting_tone))
   var call = settled_on(high)
-  call.wait(25 - ticks_left, storm)
+  pass_ticks(edit call, 25 - ticks_left, storm)
   dodge(edit call, low, calm)
   expect call.tones() == (tone, tone)
 }
@@ -34,23 +27,23 @@ test "after a jam, a dodge needs 0.8 seconds on the countdown" {
 test "with less, the ends split if Mabel has heard something since the player did" {
   (ticks_left, tones) = each((8, (low, low)), (7, (meeting_tone, low)))
   var call = settled_on(high)
-  call.wait(4, quiet)
-  call.wait(21 - ticks_left, storm)
+  pass_ticks(edit call, 4, quiet)
+  pass_ticks(edit call, 21 - ticks_left, storm)
   dodge(edit call, low, calm)
   expect call.tones() == tones
 }
 
 test "the countdown doesn't matter on the meeting tone" {
   var call = settled_on(meeting_tone)
-  call.wait(each(0..30), storm)
+  pass_ticks(edit call, each(0..30), storm)
   dodge(edit call, low, calm)
   expect call.tones() == (low, low)
 }
 
 test "a reply that's crossing saves a dodge, by starting the countdown again" {
   var call = settled_on(high)
-  call.wait(16, storm)
-  call.wait(4, quiet)
+  pass_ticks(edit call, 16, storm)
+  pass_ticks(edit call, 4, quiet)
   expect countdown_text(call).ends_with("in 0.5s.")
   dodge(edit call, low, calm)
   expect call.tones() == (low, low)
@@ -58,35 +51,29 @@ test "a reply that's crossing saves a dodge, by starting the countdown again" {
 
 fn countdown_text(call: Call) -> Text { link.status(call, call.near.tone).text }
 
-fn crackle_on(tone: Tone) -> List<Spectrum> {
-  var spectrum = quiet
-  spectrum.pitches[tone.pitch] = :crackle
-  List.filled(8, spectrum)
-}
-
 test "a second dodge waits for the first, and then needs the first one's tone to be clear" {
   (jammed, tone) = each((meeting_tone, low), (high, high))
   var call = settled_on(meeting_tone)
   call.ask_for(high)
-  call.wait(each(0..8), quiet)
-  dodge_again(edit call, low, calm, crackle_on(jammed))
+  pass_ticks(edit call, each(0..8), quiet)
+  dodge_again(edit call, low, calm, [crackle_on(jammed); 8])
   expect call.tones() == (tone, tone) and call.time() == 2.4s
 }
 
 test "if Mabel never heard the first, the second needs the old tone, and both waits to fit" {
   (ticks_left, tone) = each((16, low), (15, meeting_tone))
   var call = settled_on(high)
-  call.wait(25 - ticks_left, storm)
+  pass_ticks(edit call, 25 - ticks_left, storm)
   call.ask_for(meeting_tone)
   call.tick(storm)
-  dodge_again(edit call, low, calm, crackle_on(meeting_tone))
+  dodge_again(edit call, low, calm, [crackle_on(meeting_tone); 8])
   expect call.tones() == (tone, tone)
 }
 
 test "if the answer to the first is lost, the second is late however clear the line is" {
   var call = settled_on(meeting_tone)
   call.ask_for(high)
-  call.wait(4, quiet)
+  pass_ticks(edit call, 4, quiet)
   call.tick(storm)
   dodge_again(edit call, low, calm, calm)
   expect call.tones() == (meeting_tone, high)
@@ -95,8 +82,8 @@ test "if the answer to the first is lost, the second is late however clear the l
 test "a second dodge is dropped if the countdown takes the player off their tone while it waits" {
   (ticks_left, tones) = each((8, (low, low)), (7, (meeting_tone, high)))
   var call = settled_on(meeting_tone.raised())
-  call.wait(4, quiet)
-  call.wait(21 - ticks_left, storm)
+  pass_ticks(edit call, 4, quiet)
+  pass_ticks(edit call, 21 - ticks_left, storm)
   call.ask_for(high)
   dodge_again(edit call, low, calm, calm)
   expect call.tones() == tones and call.near.wanted is none
@@ -104,7 +91,7 @@ test "a second dodge is dropped if the countdown takes the player off their tone
 
 test "on the meeting tone, the countdown doesn't matter to a second dodge either" {
   var call = settled_on(meeting_tone)
-  call.wait(each(0..30), storm)
+  pass_ticks(edit call, each(0..30), storm)
   call.ask_for(high)
   dodge_again(edit call, low, calm, calm)
   expect call.tones() == (low, low)
@@ -114,16 +101,14 @@ test "on line 8117, a dodge with 0.6 seconds on the countdown is late, though th
   first = Tone { pitch: 6, width: :medium }
   second = Tone { pitch: 7, width: :medium }
   var game = Game.new(8117)
-  game.aim = first
-  game.announce()
-  while game.call.time() < 6.7s { game.tick() }
+  announce_at(edit game, 0s, first)
+  wait_until(edit game, 6.7s)
   expect game.call.tones() == (first, first)
   expect List.filled_by(8, tick => game.noise_in(tick + 1)).all(noise => not noise.jams(first))
   expect countdown_text(game.call).ends_with("Back to 1800 Hz in 0.6s.")
 
-  game.aim = second
-  game.announce()
-  while game.call.time() < 7.3s { game.tick() }
+  announce_at(edit game, 6.7s, second)
+  wait_until(edit game, 7.3s)
   expect game.call.tones() == (meeting_tone, second)
 }
 
@@ -131,16 +116,13 @@ test "on line 0, a second dodge is late because it waits, though the next 0.8 se
   first = meeting_tone.raised()
   second = first.raised()
   var game = Game.new(0)
-  while game.call.time() < 55.2s { game.tick() }
-  game.aim = first
-  game.announce()
-  while game.call.time() < 55.5s { game.tick() }
+  announce_at(edit game, 55.2s, first)
+  wait_until(edit game, 55.5s)
   ahead = List.filled_by(8, tick => game.noise_in(tick + 1))
   expect ahead.all(noise => not noise.jams(meeting_tone) and not noise.jams(first))
 
-  game.aim = second
-  game.announce()
-  while game.call.time() < 56.8s { game.tick() }
+  announce_at(edit game, 55.5s, second)
+  wait_until(edit game, 56.8s)
   expect game.call.tones() == (first, second)
 }
 
@@ -168,7 +150,7 @@ test "on line 0, a garbled request is tried again after the countdown on the mee
 test "behind a garbled request, the warning begins just when the countdown gets too short" {
   (ticks_left, is_late) = each((16, false), (15, true))
   var call = settled_on(high)
-  call.wait(25 - ticks_left, storm)
+  pass_ticks(edit call, 25 - ticks_left, storm)
   call.ask_for(meeting_tone)
   call.tick(storm)
   expect is_too_late(call) == is_late and ticks_ahead(call, low) == 15
@@ -178,10 +160,10 @@ test "behind a garbled request, the warning begins just when the countdown gets 
 
 test "taking back a dropped move has both modems on the meeting tone by the marker" {
   var call = settled_on(high)
-  call.wait(4, quiet)
-  call.wait(20, storm)
+  pass_ticks(edit call, 4, quiet)
+  pass_ticks(edit call, 20, storm)
   call.ask_for(low)
-  call.wait(2, quiet)
+  pass_ticks(edit call, 2, quiet)
   expect call.tones() == (meeting_tone, high) and not is_too_late(call)
   dodge_to_marker(edit call, meeting_tone, calm)
   expect call.tones() == (meeting_tone, meeting_tone)

@@ -1,6 +1,4 @@
-const high = Tone { pitch: 10, width: :medium }
-
-fn piece(start: Size, text: Str) -> Message { :text(start, text.char_list()) }
+import ./samples { high, piece }
 
 test "pieces are joined, and each reply says how much has arrived" {
   var far = Far.new()

@@ -1,5 +1,6 @@
 import ./link
 import ./playing { announce_at, wait_until }
+import ./samples { storm }
 import ./week { week_at, week_with }
 
 fn Game.pass(edit self, ticks: Int) {
@@ -75,9 +76,7 @@ test "a redial keeps the best time, and a hang-up doesn't count as one" {
 // A game whose one piece of text arrives at just this time, after a jam and a move.
 pub fn delivered_in(time: Duration) -> Game {
   var call = Call.new("Dear Mabel".char_list())
-  while call.time() < time - 1.2s {
-    call.tick(Spectrum { pitches: [:crackle; tone.pitch_count] })
-  }
+  while call.time() < time - 1.2s { call.tick(storm) }
 
   call.ask_for(meeting_tone.widened())
   while not call.is_delivered() { call.tick(noise.quiet) }

@@ -1,20 +1,10 @@
+import ./call { connected }
 import ./game { Game }
-import ./noise { Spectrum, quiet }
-import ./playing { announce_at, wait_until }
-import ./tone { Tone, pitch_count }
+import ./noise { quiet }
+import ./playing { announce_at, pass_ticks, wait_until }
+import ./samples { high, storm }
 
-const high = Tone { pitch: 10, width: :medium }
-const storm = Spectrum { pitches: [:crackle; pitch_count] }
-
-fn Call.run_for(edit self, ticks: Int, noise: Spectrum) {
-  for _ in 0..ticks { @tick(noise) }
-}
-
-fn connected() -> Call {
-  var call = Call.new("Dearest Mabel, it is past midnight".char_list())
-  call.run_for(round_trip_ticks, quiet)
-  call
-}
+const letter = "Dearest Mabel, it is past midnight"
 
 fn wire(call: Call) -> Text {
   var frame = Frame.new((38, 1))
@@ -23,13 +13,13 @@ fn wire(call: Call) -> Text {
 }
 
 test "a piece crosses the wire, and its reply comes back" {
-  var call = connected()
+  var call = connected(letter)
   expect wire(call) == "you » Dear »──────────────── Mabel"
-  call.run_for(3, quiet)
+  pass_ticks(edit call, 3, quiet)
   expect wire(call) == "you ────────────────» Dear » Mabel"
-  call.run_for(1, quiet)
+  pass_ticks(edit call, 1, quiet)
   expect wire(call) == "you ───────────────« go on « Mabel"
-  call.run_for(3, storm)
+  pass_ticks(edit call, 3, storm)
   expect wire(call) == "you « #~^*# «─────────────── Mabel"
 }
 
@@ -39,17 +29,16 @@ test "a piece with line breaks, wide letters or accents goes from one end of the
     ("愛してる", "愛してる", 12),
     ("e\u{300}e\u{301}", "e\u{300}e\u{301}", 18),
   )
-  var call = Call.new(piece.char_list())
-  call.run_for(round_trip_ticks, quiet)
+  var call = connected(piece)
   expect wire(call) == "you » {shown} »{"─".repeat(free_columns)} Mabel"
-  call.run_for(3, quiet)
+  pass_ticks(edit call, 3, quiet)
   expect wire(call) == "you {"─".repeat(free_columns)}» {shown} » Mabel"
 }
 
 test "the status follows a good move, which is never called a split" {
-  var call = Call.new("Dearest Mabel, it is past midnight".char_list())
+  var call = Call.new(letter.char_list())
   expect status(call, meeting_tone).text == "Screeching for Mabel on 1800 Hz..."
-  call.run_for(round_trip_ticks, quiet)
+  pass_ticks(edit call, round_trip_ticks, quiet)
   expect status(call, high).text == "Press Space to announce 2600 Hz medium."
   call.ask_for(high)
   for _ in 0..round_trip_ticks {
@@ -65,16 +54,16 @@ test "the status says whether a late dodge was lost going out or coming back" {
     (3, "JAMMED! Your move isn't getting through."),
     (4, "SPLIT! Mabel is on 2600 Hz medium. She goes back to 1800 Hz in 2.4s."),
   )
-  var call = connected()
+  var call = connected(letter)
   call.ask_for(high)
-  call.run_for(clear_ticks, quiet)
-  call.run_for(5 - clear_ticks, storm)
+  pass_ticks(edit call, clear_ticks, quiet)
+  pass_ticks(edit call, 5 - clear_ticks, storm)
   expect status(call, high).text == expected
 }
 
 test "a jam is shown until Mabel is heard again, even while a retry is crossing unspoiled" {
-  var call = connected()
-  call.run_for(round_trip_ticks, storm)
+  var call = connected(letter)
+  pass_ticks(edit call, round_trip_ticks, storm)
   for _ in 0..round_trip_ticks {
     expect status(call, meeting_tone).text.starts_with("JAMMED! The letter")
     call.tick(quiet)
@@ -84,21 +73,21 @@ test "a jam is shown until Mabel is heard again, even while a retry is crossing 
 }
 
 test "in a long storm Mabel gives up first, and then the player does" {
-  var call = connected()
+  var call = connected(letter)
   call.ask_for(high)
-  call.run_for(round_trip_ticks, quiet)
-  call.run_for(21, storm)
+  pass_ticks(edit call, round_trip_ticks, quiet)
+  pass_ticks(edit call, 21, storm)
   expect status(call, high).text
     == "SPLIT! Mabel is on 1800 Hz narrow. You go back to 1800 Hz in 0.4s."
-  call.run_for(4, storm)
+  pass_ticks(edit call, 4, storm)
   expect status(call, high).text == "Screeching for Mabel on 1800 Hz..."
 }
 
 test "after a late dodge, the player screeches while Mabel is still away" {
-  var call = connected()
+  var call = connected(letter)
   call.ask_for(high)
-  call.run_for(crossing_ticks, quiet)
-  call.run_for(21, storm)
+  pass_ticks(edit call, crossing_ticks, quiet)
+  pass_ticks(edit call, 21, storm)
   expect status(call, high).text
     == "SCREECH! Mabel is on 2600 Hz medium. She goes back to 1800 Hz in 0.4s."
 }

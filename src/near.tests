@@ -1,9 +1,8 @@
-const high = Tone { pitch: 10, width: :medium }
-const low = Tone { pitch: 0, width: :narrow }
+import ./samples { high, piece }
 
-fn piece(start: Size, text: Str) -> Message { :text(start, text.char_list()) }
+const lowest = Tone { pitch: 0, width: :narrow }
 
-fn connected() -> Near {
+fn ready_to_send() -> Near {
   var near = Near.new("Dearest Ada, hello".char_list())
   near.listen(:received(0))
   near
@@ -29,13 +28,13 @@ test "it screeches until it's answered, and then begins the letter" {
 }
 
 test "a piece is repeated until it's confirmed" {
-  var near = connected()
+  var near = ready_to_send()
   expect near.speak() == piece(0, "Dear")
   expect near.answered(none) == piece(0, "Dear")
 }
 
 test "a request goes out at once, and the tone changes only when it's acknowledged" {
-  var near = connected()
+  var near = ready_to_send()
   _ = near.speak()
   near.ask_for(high)
   expect near.speak() == :request(high)
@@ -44,24 +43,24 @@ test "a request goes out at once, and the tone changes only when it's acknowledg
 }
 
 test "a second request waits for the answer to the first" {
-  var near = connected()
+  var near = ready_to_send()
   near.ask_for(high)
   _ = near.speak()
-  near.ask_for(low)
+  near.ask_for(lowest)
   expect near.speak() is none
-  expect near.answered(:moving(high)) == :request(low) and near.tone == high
+  expect near.answered(:moving(high)) == :request(lowest) and near.tone == high
 }
 
 test "asking for the tone that it's on does nothing" {
-  var near = connected()
+  var near = ready_to_send()
   near.ask_for(meeting_tone)
   expect near.speak() == piece(0, "Dear")
 }
 
 test "after 25 silent ticks it drops its request, and screeches on the meeting tone" {
-  var near = connected()
+  var near = ready_to_send()
   near.listen(:moving(high))
-  near.ask_for(low)
+  near.ask_for(lowest)
   for _ in 0..24 { near.listen(none) }
   expect near.tone == high
   near.listen(none)

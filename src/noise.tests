@@ -1,10 +1,4 @@
-import ./tone { Pitch }
-
-fn only(noise: Noise, pitch: Pitch) -> Spectrum {
-  var spectrum = quiet
-  spectrum.pitches[pitch] = noise
-  spectrum
-}
+import ./samples { only }
 
 fn widths_jammed(spectrum: Spectrum) -> List<Width> {
   Width.all.filter(width => spectrum.jams(Tone { pitch: 6, width }))

@@ -1,6 +1,12 @@
-// Helpers for tests that play a call on a real line, by the call's clock.
+// Helpers for tests that play a call. A Call is given its noise, and a Game has its line's.
+import ./call { Call }
 import ./game { Game }
+import ./noise { Spectrum }
 import ./tone { Tone }
+
+pub fn pass_ticks(edit call: Call, ticks: Int, noise: Spectrum) {
+  for _ in 0..ticks { call.tick(noise) }
+}
 
 pub fn wait_until(edit game: Game, time: Duration) {
   while game.phase is :live and game.call.time() < time { game.tick() }

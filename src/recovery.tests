@@ -1,11 +1,10 @@
-import ./tone { pitch_count }
-
-const storm = Spectrum { pitches: [:crackle; pitch_count] }
+import ./playing { pass_ticks }
+import ./samples { high, storm }
 
 test "after a split, the ends meet again and the letter goes on" {
   var call = Call.new("Dearest Mabel".char_list())
-  call.ask_for(Tone { pitch: 10, width: :medium })
-  for _ in 0..4 { call.tick(quiet) }
+  call.ask_for(high)
+  pass_ticks(edit call, 4, quiet)
   call.tick(storm)
   expect call.near.tone != call.far.tone
 
