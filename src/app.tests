@@ -2,7 +2,6 @@
 import io
 import json
 import sim
-import extra/tui
 import server/scenarios {
   CommandResult, HostProcess, becomes_true, read_file, run_command, set_disk_fault, start_command,
   write_file,
@@ -10,6 +9,7 @@ import server/scenarios {
 import ./bands { LineNumber }
 import ./main
 import ./save { save_folder, saved_at }
+import ./screen_text { emulated_screen, has_words }
 import ./week { Week }
 
 fn on_machine(scene: fn()) {
@@ -19,14 +19,12 @@ fn on_machine(scene: fn()) {
   scenarios.run(main.main, autostart: false, settings: ["HOME=/home/walter"], scene)
 }
 
-fn screen_words(program: HostProcess) -> Text {
-  var pane = tui.Pane.new(80, 24, 0)
-  _ = pane.push(program.terminal_output().bytes)
-  pane.frame(0).text().words().list().join(" ")
+fn shows(program: HostProcess, words: Str) -> Bool {
+  has_words(emulated_screen(program.terminal_output()), words)
 }
 
 // Expects the screen to show these words, however they're spaced.
-fn see(program: HostProcess, words: Str) { expect screen_words(program).contains(words) }
+fn see(program: HostProcess, words: Str) { expect shows(program, words) }
 
 // It looks a little after that time, so that no key coincides with a tick.
 fn press(program: HostProcess, keys: Str, expected: Str, after: Duration = 0s) {
@@ -196,7 +194,7 @@ test "whatever copies do, and whatever becomes of the folder, no save undoes ano
         :open(seat) => press(copies[seat], "w", "")
         :call(seat) => {
           press(copies[seat], "w", "")
-          if not screen_words(copies[seat]).contains(open_elsewhere) {
+          if not shows(copies[seat], open_elsewhere) {
             press(copies[seat], " ", "0:01.2", after: 1.2s)
             expect_progress(edit latest)
             press(copies[seat], "qn", "Next line")
@@ -227,8 +225,8 @@ test "of several copies that press w at the same moment, just one gets the week"
     copies = List.filled_by(3, line => start_command("--line {line}", has_terminal: true))
     for program in copies { program.type_text("w") }
     scenarios.wait(2s)
-    expect copies.count(program => screen_words(program).contains("Credit 7:00.0")) == 1
-    expect copies.count(program => screen_words(program).contains(open_elsewhere)) == 2
+    expect copies.count(program => shows(program, "Credit 7:00.0")) == 1
+    expect copies.count(program => shows(program, open_elsewhere)) == 2
     for program in copies { quit(program) }
   })
 }
@@ -392,7 +390,7 @@ test "a week sends its own letter, and leaves the same save with or without mine
 test "--help describes --letter" with scenarios {
   on_machine(() => {
     help = run_command("--help").stdout
-    expect help.words().list().join(" ").contains("--letter FILE send your own letter")
+    expect has_words(help, "--letter FILE send your own letter")
   })
 }
 

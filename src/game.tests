@@ -1,26 +1,21 @@
 import ./link
-import ./playing { announce_at, wait_until }
+import ./playing { announce_at, play_ticks, play_to_end, wait_until }
 import ./samples { storm }
 import ./week { week_at, week_with }
-
-fn Game.pass(edit self, ticks: Int) {
-  for _ in 0..ticks { @tick() }
-}
 
 test "aiming sends nothing until it's announced" {
   var game = Game.new(0)
   game.aim = game.aim.raised()
-  game.pass(10)
+  play_ticks(edit game, 10)
   expect game.call.far.tone == meeting_tone
   game.announce()
-  game.pass(8)
+  play_ticks(edit game, 8)
   expect game.call.far.tone == game.aim and game.call.near.tone == game.aim
 }
 
 test "each tick is struck by the line's noise for that tick" (line: LineNumber, aim: Tone) {
   var game = Game.new(line), call = Call.new(letter_for(line))
-  game.aim = aim
-  game.announce()
+  announce_at(edit game, 0s, aim)
   call.ask_for(aim)
   for tick in 1..=200 {
     game.tick()
@@ -29,15 +24,11 @@ test "each tick is struck by the line's noise for that tick" (line: LineNumber, 
   }
 }
 
-fn Game.finish(edit self) {
-  while @phase is :live { @tick() }
-}
-
 test "the call ends, and the clock stops, when the last letter arrives" {
   var game = Game.new(each(0..3))
-  game.finish()
+  play_to_end(edit game)
   time = game.call.time()
-  game.pass(10)
+  play_ticks(edit game, 10)
   game.hang_up()
   expect game.phase == :delivered and game.call.time() == time
   expect game.received_text() == Text.from_chars(letter_for(game.line))
@@ -45,26 +36,25 @@ test "the call ends, and the clock stops, when the last letter arrives" {
 
 test "a call that's been hung up can't be resumed" {
   var game = Game.new(0)
-  game.pass(20)
+  play_ticks(edit game, 20)
   game.hang_up()
   game.pause()
   game.resume()
-  game.pass(20)
+  play_ticks(edit game, 20)
   expect game.phase == :hung_up and game.received_text() == "Dearest " and game.call.time() == 2s
 }
 
 test "a redial keeps the best time, and a hang-up doesn't count as one" {
   var game = Game.new(0)
-  game.pass(20)
+  play_ticks(edit game, 20)
   game.hang_up()
   game = game.redialed()
   expect game.time_to_beat is none and game.call.ticks == 0
 
   var times = List<Duration>()
   for width in [tone.Width.narrow, :medium, :narrow] {
-    game.aim = Tone { pitch: 6, width }
-    game.announce()
-    game.finish()
+    announce_at(edit game, 0s, Tone { pitch: 6, width })
+    play_to_end(edit game)
     times.push(game.call.time())
     game = game.redialed()
     expect game.time_to_beat == times.min()
@@ -103,7 +93,7 @@ test "Mabel keeps a piece whose reply is still crossing, and the next call goes 
   expect game.received_text() == "Dearest Mabel, it is past midnig"
 
   game.pause()
-  game.pass(50)
+  play_ticks(edit game, 50)
   game.hang_up()
   week = game.week_now()
   expect week.time_on(:monday) == 4.2s and week.credit() == 6m + 45.8s and week.next_line == 1
@@ -163,10 +153,10 @@ test "on Friday and line 0, a dodge at 9.1 reaches the aunt's gap, and one at 9.
 
 test "at zero the call is cut off for good, and the week is lost" {
   var game = Game.dial(week_with(:monday, 0, 7s))
-  game.finish()
+  play_to_end(edit game)
   game.hang_up()
   game.resume()
-  game.pass(10)
+  play_ticks(edit game, 10)
   expect game.phase == :cut_off and game.call.time() == 2s and game.received_text() == "Dearest "
   expect game.week_now().credit() == 0s and game.week_now().standing() == :lost
 }
@@ -175,7 +165,7 @@ test "hanging up with 5 seconds loses, and 5.1 pays for one more tick" {
   var game = Game.dial(week_with(:monday, 0, 12s))
   wait_until(edit game, 1.9s)
   var last = Game.dial(game.week_now())
-  last.finish()
+  play_to_end(edit last)
   expect last.phase == :cut_off and last.call.time() == 0.1s
 
   wait_until(edit game, 2s)
@@ -187,13 +177,13 @@ test "hanging up with 5 seconds loses, and 5.1 pays for one more tick" {
 test "a letter that's completed on the credit's last tick is delivered" {
   (start, best) = each((Week.new(0), 0s), (week_with(:friday, 570, 30s).next(), 30s))
   var game = Game.dial(week_with(:friday, 566, 6.2s, start))
-  game.finish()
+  play_to_end(edit game)
   week = game.week_now()
   expect game.phase == :delivered and game.call.time() == 1.2s
   expect week.standing() == :won and week.credit() == 0s and week.best() == best
 
   game = Game.dial(week_with(:friday, 566, 6.1s, start))
-  game.finish()
+  play_to_end(edit game)
   expect game.phase == :cut_off and game.call.time() == 1.1s and game.week_now().received == 566
   expect game.week_now().standing() == :lost and game.week_now().best() == start.best()
 }
@@ -205,19 +195,19 @@ test "a single call has no card and no aunt" (line: LineNumber, ticks: u16) {
 
 test "my own letter is sent again on the same line, and on the next" {
   var game = Game.new(9999, "Be mine.\nW.".char_list())
-  game.finish()
+  play_to_end(edit game)
   game = game.redialed()
-  game.finish()
+  play_to_end(edit game)
   expect game.received_text() == "Be mine.\nW." and game.time_to_beat == game.call.time()
 
   game = game.on_next_line()
-  game.finish()
+  play_to_end(edit game)
   expect game.received_text() == "Be mine.\nW." and game.line == 0 and game.time_to_beat is none
 }
 
 test "a letter of one x is delivered at 1.2 on line 0" {
   var game = Game.new(0, "x".char_list())
-  game.finish()
+  play_to_end(edit game)
   expect game.phase == :delivered and game.call.time() == 1.2s and game.received_text() == "x"
 }
 

@@ -3,8 +3,8 @@ import clock { FakeRandom }
 import sockets { FakeSignals }
 import system { FakeEnv, FakeLog, FakeStdin, FakeStdout }
 import unix { FakeTerminal }
-import extra/tui
 import ./letters
+import ./screen_text { emulated_screen }
 
 with Env = FakeEnv.new(),
   Log = FakeLog.new(),
@@ -85,9 +85,7 @@ fn offered_line() -> Int {
   expect main() == 0
 
   // Play the output on a terminal emulator, up to where it leaves the full screen.
-  var pane = tui.Pane.new(80, 24, 0)
-  _ = pane.push(Stdout.out.cut_bytes("\x1b[?1049l").0)
-  screen = pane.frame(0).text()
+  screen = emulated_screen(Stdout.out.cut_bytes("\x1b[?1049l").0)
   (_, some(rest)) = screen.cut_text("dial line ") else panic("no line is offered in {screen}")
   rest.cut(' ').0.to_int() else panic("the line has no number")
 }

@@ -3,9 +3,9 @@ import sim
 import sockets { FakeSignals }
 import system { FakeDisk, FakeLog, FakeStdin, FakeStdout }
 import unix { FakeTerminal }
-import extra/tui
 import ./main
 import ./save { env_with_home }
+import ./screen_text { emulated_screen, has_words, screen_words }
 import ./week { Week }
 
 with Env = env_with_home(),
@@ -106,11 +106,7 @@ fn press(keys: Str, then_wait: Duration = 1ms) {
   wait(then_wait)
 }
 
-fn screen_words() -> Text {
-  var pane = tui.Pane.new(80, 24, 0)
-  _ = pane.push(Stdout.out)
-  pane.frame(0).text().words().list().join(" ")
-}
+fn picture() -> Text { emulated_screen(Stdout.out) }
 
 fn saved() -> Week {
   (save.read() catch _ { none }) else panic("there's no save")
@@ -131,12 +127,12 @@ test "a stall puts any call on hold, until I go on once the picture is back" {
     press(key, 27s)
     Valve.set(plenty)
     wait(500ms)
-    held = screen_words()
+    held = screen_words(picture())
     expect held.contains("ON HOLD") and held.contains("84 of 575 letters 0:20.1")
     wait(3s)
-    expect screen_words() == held
+    expect screen_words(picture()) == held
     press("p", 1150ms)
-    expect screen_words().contains("92 of 575 letters 0:21.2")
+    expect has_words(picture(), "92 of 575 letters 0:21.2")
   })
 }
 
@@ -149,7 +145,7 @@ test "q or Ctrl-C in a stall ends the call at the held time, and saves it so" {
     press(key, 27s)
     Valve.set(plenty)
     wait(500ms)
-    expect screen_words().contains("You hung up after 0:20.1")
+    expect has_words(picture(), "You hung up after 0:20.1")
     expect_saved_at(20.1s)
   })
 }
@@ -161,7 +157,7 @@ test "a key that was stuck in the stall, and arrives as it ends, leaves the call
     Valve.set(plenty)
     wait(100ms)
     press("p", 3s)
-    expect screen_words().contains("ON HOLD")
+    expect has_words(picture(), "ON HOLD")
   })
 }
 
@@ -181,7 +177,8 @@ test "a signal in a stall saves the call at the held time" {
 
 // The letters that Mabel has, and the call's time in its first minute, as the header shows them.
 fn shown_progress() -> (Int, Duration) {
-  (before, some(after)) = screen_words().cut_text(" of 575 letters 0:") else panic("no header")
+  (before, some(after)) =
+    screen_words(picture()).cut_text(" of 575 letters 0:") else panic("no header")
   letters = before.cut_last(' ').1?.to_int() else panic("no letters")
   ticks = after.cut(' ').0.replace(".", "").to_int() else panic("no time")
   (letters, 100ms * ticks)
@@ -229,11 +226,11 @@ test "whenever stalls come, and whatever is typed in them, each holds the call a
       wait(max(left, 0s))
       Valve.set(plenty)
       wait(1s)
-      expect screen_words().contains("ON HOLD")
+      expect has_words(picture(), "ON HOLD")
       (held_letters, held_time) = shown_progress()
       expect held_letters >= letters and held_time - time <= if stall.is_paused { 0s } else { 2s }
       press("p")
-      expect not screen_words().contains("ON HOLD")
+      expect not has_words(picture(), "ON HOLD")
     },
   )
 }
@@ -252,7 +249,7 @@ test "a terminal that's slow, or that hiccups, causes no hold" {
 
     Valve.set(plenty)
     wait(1s)
-    expect not screen_words().contains("ON HOLD")
+    expect not has_words(picture(), "ON HOLD")
   })
 }
 
@@ -263,6 +260,6 @@ test "one write that runs out of time, as on a busy machine, causes no hold" {
     press("p", offer_time + 1ms)
     Valve.set(plenty)
     wait(1s)
-    expect not screen_words().contains("ON HOLD")
+    expect not has_words(picture(), "ON HOLD")
   })
 }

@@ -1,5 +1,6 @@
 import ./game { delivered_in }
-import ./tone { Tone, Width }
+import ./playing { announce_at, play_to_end }
+import ./tone { meeting_tone }
 import ./week { week_with }
 
 test stopwatch {
@@ -8,15 +9,9 @@ test stopwatch {
   605.1s => "10:05.1"
 }
 
-fn played(take game: Game, width: Width) -> Game {
-  game.aim = Tone { pitch: 6, width }
-  game.announce()
-  while game.phase is :live { game.tick() }
-  game
-}
-
 test "a delivery is reported with its line, and Mabel's answer suits how the call went" {
-  game = played(Game.new(2), :narrow)
+  var game = Game.new(2)
+  play_to_end(edit game)
   expect outcome(game) == "Delivered in 2:25.2: all 570 letters, on line 2."
   expect answer(game).starts_with("Lovely, Walter.")
 
@@ -26,12 +21,19 @@ test "a delivery is reported with its line, and Mabel's answer suits how the cal
 }
 
 test "only a faster delivery beats the best time" {
-  slow = played(Game.new(0), :narrow)
+  var slow = Game.new(0)
+  play_to_end(edit slow)
   best = stopwatch(slow.call.time())
   expect comparison(slow) is none
-  expect comparison(played(slow.redialed(), :medium))
-    == "That beats your best on this line, {best}."
-  expect comparison(played(slow.redialed(), :narrow)) == "Your best on this line is {best}."
+
+  var faster = slow.redialed()
+  announce_at(edit faster, 0s, meeting_tone.widened())
+  play_to_end(edit faster)
+  expect comparison(faster) == "That beats your best on this line, {best}."
+
+  var tied = slow.redialed()
+  play_to_end(edit tied)
+  expect comparison(tied) == "Your best on this line is {best}."
 
   var abandoned = slow.redialed()
   abandoned.hang_up()
@@ -54,7 +56,8 @@ test "Mabel's answer changes at 40, 60, 90 and 120 seconds" {
 }
 
 test "a call that's cut off says so" {
-  game = played(Game.dial(week_with(:monday, 0, 7s)), :narrow)
+  var game = Game.dial(week_with(:monday, 0, 7s))
+  play_to_end(edit game)
   expect outcome(game) == "You were cut off after 0:02.0, with 8 of 575 letters delivered."
   expect answer(game) == "Walter? Walter, are you there?"
 }
@@ -63,13 +66,15 @@ test "in a week, the outcome gives the call's time, and Mabel's answer goes by t
   (earlier, expected) = each((58.7s, "You still have the finest"), (58.8s, "I heard every word."))
 
   // Monday took 45 seconds off the card, and Tuesday's first dial took 5.
-  game = played(Game.dial(week_with(:tuesday, 565, 7m - 50s - earlier)), :narrow)
+  var game = Game.dial(week_with(:tuesday, 565, 7m - 50s - earlier))
+  play_to_end(edit game)
   expect outcome(game) == "Delivered in 0:01.2: all 566 letters, on line 1."
   expect answer(game).starts_with(expected)
 }
 
 test "a delivered letter of one is 1 letter" {
   (letter, count) = each(("x", "1 letter"), ("xo", "all 2 letters"))
-  expect outcome(played(Game.new(0, letter.char_list()), :narrow))
-    == "Delivered in 0:01.2: {count}, on line 0."
+  var game = Game.new(0, letter.char_list())
+  play_to_end(edit game)
+  expect outcome(game) == "Delivered in 0:01.2: {count}, on line 0."
 }

@@ -1,7 +1,7 @@
 import ./bands { LineNumber, noise_at }
 import ./night { Night }
 import ./noise { Noise, quiet }
-import ./playing { announce_at, wait_until }
+import ./playing { announce_at, play_ticks, wait_until }
 import ./week { week_at }
 
 fn picture(game: Game, columns: Size = 80) -> List<List<Char>> {
@@ -34,9 +34,9 @@ test "the aim, Mabel and the player each move in turn" {
   game.aim = Tone { pitch: 9, width: :narrow }
   expect row_text(game, 9).starts_with(" 2400            aim│       ┊ • •")
   game.announce()
-  for _ in 0..4 { game.tick() }
+  play_ticks(edit game, 4)
   expect row_text(game, 9).starts_with(" 2400  Mabel     aim│")
-  for _ in 0..4 { game.tick() }
+  play_ticks(edit game, 4)
   expect row_text(game, 9).starts_with(" 2400  Mabel you    │")
 }
 
@@ -78,12 +78,12 @@ data Scene { line: LineNumber, moves: List<(Lull, Tone)>, lull: Lull, aim: Tone,
 fn Scene.game(self) -> Game {
   var game = Game.new(@line)
   for (lull, tone) in @moves {
-    for _ in 0..lull { game.tick() }
+    play_ticks(edit game, lull)
     game.aim = tone
     game.announce()
   }
 
-  for _ in 0..@lull { game.tick() }
+  play_ticks(edit game, @lull)
   game.aim = @aim
   game
 }
@@ -138,7 +138,7 @@ test "the aim's path doesn't hide the hum that's about to jam a wider tone" {
   var game = Game.new(0)
   game.aim = Tone { pitch: 6, width: :medium }
   game.announce()
-  for _ in 0..8 { game.tick() }
+  play_ticks(edit game, 8)
   game.aim = Tone { pitch: 7, width: :narrow }
   expect row_text(game, 7).contains("• • • ▒▒▒▒▒▒▒▒▒▒▒▒▒▒▒▒▒▒▒▒")
 }
@@ -212,9 +212,9 @@ test "a tag is as tall as its tone" {
   game.aim = Tone { pitch: 9, width }
   expect tagged(game, aim_column) == pitches and tagged(game, far_column) == [6]
   game.announce()
-  for _ in 0..4 { game.tick() }
+  play_ticks(edit game, 4)
   expect tagged(game, far_column) == pitches and tagged(game, near_column) == [6]
-  for _ in 0..4 { game.tick() }
+  play_ticks(edit game, 4)
   expect tagged(game, near_column) == pitches and tagged(game, aim_column) == []
 }
 
@@ -238,7 +238,7 @@ fn aim_color(game: Game) -> tui.Color? {
 
 test "the aim turns red if the move would land in noise" {
   var game = Game.new(1)
-  for _ in 0..50 { game.tick() }
+  play_ticks(edit game, 50)
   game.aim = Tone { pitch: 10, width: :narrow }
   expect aim_color(game) == alarm.color
   game.aim = Tone { pitch: 2, width: :narrow }
@@ -313,7 +313,7 @@ type Moves = List<(Lull, Tone)> where it.size <= 6
 // The game after every tick and announcement, with the player always aiming at their next move.
 fn moments(line: LineNumber, moves: Moves) -> List<Game> {
   var game = Game.new(line), seen = List<Game>()
-  for _ in 0..bands.opening_ticks { game.tick() }
+  play_ticks(edit game, bands.opening_ticks)
   for (lull, tone) in moves {
     game.aim = tone
     seen.push(game)
@@ -342,7 +342,7 @@ test "with no warning and no noise up to the marker, a new move has both modems 
 
     var trial = copy game
     trial.announce()
-    for _ in ahead { trial.tick() }
+    play_ticks(edit trial, ahead.size)
     expect trial.call.near.tone == game.aim and trial.call.far.tone == game.aim
   }
 }

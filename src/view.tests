@@ -4,10 +4,11 @@ import system { FakeDisk }
 import ./bands
 import ./game { delivered_in }
 import ./night { Night }
+import ./playing { announce_at, play_ticks, play_to_end }
 import ./save { env_with_home, saved_at }
+import ./screen_text { has_words, panel_words, screen_words }
 import ./tone { Tone }
 import ./week { Week, week_at, week_with }
-import ./playing
 
 with Env = env_with_home(), Fs, Disk, FileInfo, FileControl = FakeDisk.new()
 
@@ -102,7 +103,7 @@ test "q hangs up and shows what arrived, and a second q quits" {
 
 test "a hang-up at any moment shows just the text that arrived, and the time" (ticks: u8) {
   var player = Player.new((min_columns, min_rows))
-  for _ in 0..4 * Int(ticks) { player.app.game.tick() }
+  play_ticks(edit player.app.game, 4 * Int(ticks))
   call = player.app.game.call
   player.press("q")
   expect panel_words(player.screen()) == Text.from_chars(call.far.received).trim()
@@ -122,16 +123,10 @@ test "r dials the same line again, and n dials the next" {
 
 test "after a redial, the ending shows the best time" {
   var player = Player.new((min_columns, min_rows))
-  while player.app.game.phase is :live { player.app.game.tick() }
+  play_to_end(edit player.app.game)
   best = report.stopwatch(player.app.game.call.time())
   player.press("rq")
   expect player.screen().contains("Your best on this line is {best}.")
-}
-
-// The words inside the panel, whichever rows they were wrapped onto.
-fn panel_words(screen: Str) -> Text {
-  rows = screen.lines().filter(line => line.trim().starts_with("│"))
-  rows.join(" ").replace("│", " ").words().list().join(" ")
 }
 
 test "the live panel ends with the newest letters, and is full once they overflow it" {
@@ -144,7 +139,7 @@ test "the live panel ends with the newest letters, and is full once they overflo
     text = "{player.app.game.received_text()}▌".replace(" ", "")
     expect shown.join("").ends_with("▌") and text.ends_with(shown.join(""))
     expect shown.join("") == text or shown.all(row => not row.is_empty())
-    for _ in 0..40 { player.app.game.tick() }
+    play_ticks(edit player.app.game, 40)
   }
 }
 
@@ -172,7 +167,7 @@ test "the screen has the whole picture of the line, as far ahead as the window i
 test "a delivered letter is shown whole, with its time" {
   var player = Player.new(each((80, 24), (min_columns, min_rows)))
   player.app.game = Game.new(each(0..3))
-  while player.app.game.phase is :live { player.app.game.tick() }
+  play_to_end(edit player.app.game)
   expect panel_words(player.screen()) == Text.from_chars(player.app.game.call.near.letter)
   expect player.screen().contains("Delivered in {report.stopwatch(player.app.game.call.time())}")
 }
@@ -209,13 +204,11 @@ test "a hang-up in a window that's too small gives the time, and says how to rea
   player.wait(100)
   player.resize((40, 8))
   player.press("q")
-  expect screen_words(player.screen()).contains("You hung up after 0:10.0, with 48 of 575 letters")
-  expect screen_words(player.screen()).contains("at least 72 by 22")
+  expect player.shows("You hung up after 0:10.0, with 48 of 575 letters")
+  expect player.shows("at least 72 by 22")
   player.resize((80, 24))
   expect panel_words(player.screen()) == player.app.game.received_text().trim()
 }
-
-fn screen_words(screen: Str) -> Text { screen.words().list().join(" ") }
 
 // From a window that just has room for a few sentences, to one that's well over the minimum.
 type Columns = Int where 30 <= it <= 100
@@ -231,16 +224,16 @@ test "an ending has the time, and either the whole text or the window size that 
   var player = Player.new((columns, rows))
   player.app.game = Game.new(line)
   if is_redial {
-    while player.app.game.phase is :live { player.app.game.tick() }
+    play_to_end(edit player.app.game)
     player.app.game = player.app.game.redialed()
   }
 
   // The longer calls are delivered before this hangs up.
-  for _ in 0..10 * Int(ticks) { player.app.game.tick() }
+  play_ticks(edit player.app.game, 10 * Int(ticks))
   player.app.game.hang_up()
   screen = player.screen()
-  expect screen_words(screen).contains(report.outcome(player.app.game))
-  if not screen_words(screen).contains("at least 72 by 22") or (columns >= 72 and rows >= 22) {
+  expect has_words(screen, report.outcome(player.app.game))
+  if not has_words(screen, "at least 72 by 22") or (columns >= 72 and rows >= 22) {
     expect panel_words(screen) == player.app.game.received_text().trim()
   }
 }
@@ -281,14 +274,14 @@ test "a week's ending has all of the night's letter, the call's time and the cre
   night = each(Night.all)
   var player = Player.new((min_columns, min_rows))
   player.app.game = Game.dial(week_with(night, night.letter_size() - 1, 1m))
-  while player.app.game.phase is :live { player.app.game.tick() }
+  play_to_end(edit player.app.game)
   expect panel_words(player.screen()) == night.text
   player.resize(each((min_columns, min_rows), (40, 8)))
   expect player.screen().contains("Delivered in 0:01.2")
     and player.screen().contains("Credit 0:53.8")
 }
 
-fn Player.shows(edit self, words: Str) -> Bool { screen_words(@screen()).contains(words) }
+fn Player.shows(edit self, words: Str) -> Bool { has_words(@screen(), words) }
 
 // A player in the smallest window, who has just dialed this week's next call.
 fn Player.dialing(week: Week) -> Player {
@@ -339,7 +332,7 @@ test "a letter that took calls of 25.0 and 34.9 seconds is answered for 59.9, an
   var player = Player.dialing(Week.new(0).after_dial().after_call(250, 335))
   player.wait(1)
   player.press("{right} ")
-  while player.app.game.phase is :live { player.app.game.tick() }
+  play_to_end(edit player.app.game)
   expect player.shows("Delivered in 0:34.9")
   expect player.shows("You still have the finest handshake in the county. Yes. ACK. Yes.")
   player.press("n")
@@ -477,7 +470,7 @@ test "through any calls, quits and kills, the week agrees with a ledger" (
     ledger.dials += 1
     ledger.line = if ledger.line == 9999 { 0 } else { ledger.line + 1 }
 
-    playing.announce_at(edit player.app.game, 0s, attempt.tone)
+    announce_at(edit player.app.game, 0s, attempt.tone)
     var ticks = 0
     while player.app.game.phase is :live and ticks != attempt.ticks {
       player.app.tick(:caught_up)
@@ -531,10 +524,6 @@ test "the title screen counts my own letter, shows none of it, and still fits" {
   expect player.shows(last_words) and player.shows("q quit") and not player.shows("…")
 }
 
-fn Player.finish_call(edit self) {
-  while @app.game.phase is :live { @app.game.tick() }
-}
-
 test "the live panel keeps my line breaks, and its cursor follows the last one" {
   var player = Player.new()
   player.app.game = Game.new(0, "a\nb\nc".char_list())
@@ -549,10 +538,10 @@ test "an ending shows all of my letter if it just fits, and otherwise its end an
   lines = List.filled_by(count, index => "{index}".pad_end(66, 'x'))
   var player = Player.new((min_columns, min_rows))
   player.app.game = Game.new(0, lines.join("\n").char_list())
-  player.finish_call()
+  play_to_end(edit player.app.game)
   if is_redial {
     player.press("r")
-    player.finish_call()
+    play_to_end(edit player.app.game)
   }
 
   if count > room {
@@ -587,7 +576,7 @@ test "the ending of any letter has its time and answer, and hides no text withou
   var player = Player.new((min_columns + spare.0, min_rows + spare.1))
   player.app.game = Game.new(0, letter.char_list())
   if is_redial {
-    player.finish_call()
+    play_to_end(edit player.app.game)
     player.app.game = player.app.game.redialed()
   }
 
