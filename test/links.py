@@ -1,31 +1,17 @@
 #!/usr/bin/env python3
 # Puts links in the save's folder. Only the built program enforces its limits, and says so.
-import os
 import subprocess
 from pathlib import Path
 
-from player import Player, program
+from player import Player, expect_refusal
 
-home = Path.cwd() / "home"
+home = Path.cwd()
 folder = home / ".stay-on-the-line"
 link_out = "it's a link out of the save's folder"
 good_save = (
     '{"tonight":"monday","received":12,"night_ticks":[30,0,0,0,0],"dials":1,'
     '"credit_ticks":4120,"next_line":7}'
 )
-
-
-def expect_refusal(file, reason, cwd=home):
-    ended = subprocess.run(
-        [program, "--letter", file],
-        cwd=cwd,
-        env={"HOME": home},
-        capture_output=True,
-        text=True,
-        timeout=10,
-    )
-    refusal = f"stay-on-the-line: {file}: {reason}\n"
-    assert (ended.returncode, ended.stdout, ended.stderr) == (1, "", refusal), (cwd, ended)
 
 
 # Presses each group of keys, waits for its words, and then quits with nothing on standard error.

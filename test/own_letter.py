@@ -1,21 +1,8 @@
 #!/usr/bin/env python3
-# Gives the built program, PROGRAM, the largest letter, a pipe and a device.
-import fcntl
+# Gives the built program the largest letter, a pipe and a device.
 import os
-import pty
-import select
-import struct
-import subprocess
-import termios
 
-program = os.environ["PROGRAM"]
-
-
-def wait_for(terminal, text):
-    output = b""
-    while text.encode() not in output:
-        assert select.select([terminal], [], [], 10)[0], f"it didn't show {text}, but {output}"
-        output += os.read(terminal, 65536)
+from player import Player, expect_refusal
 
 
 def send_the_largest_letter():
@@ -23,32 +10,15 @@ def send_the_largest_letter():
     with open("mine.txt", "wb") as file:
         file.write(("Chère\r\n" + "💌" * 1994).encode().ljust(1_000_000))
 
-    terminal, far_end = pty.openpty()
-    fcntl.ioctl(terminal, termios.TIOCSWINSZ, struct.pack("4H", 24, 80, 0, 0))
-    child = subprocess.Popen(
-        [program, "--letter", "mine.txt", "--line", "0"],
-        stdin=far_end,
-        stdout=far_end,
-        env={"HOME": ".", "TERM": "xterm"},
-    )
-    try:
-        wait_for(terminal, "2,000")
-        os.write(terminal, b" dd ")
-        wait_for(terminal, "💌")
-        os.write(terminal, b"qq")
-        wait_for(terminal, "of 2000 letters delivered.\r\n")
-        assert child.wait(10) == 0
-    finally:
-        child.kill()
-
-
-def refuse_without_waiting(file):
-    ended = subprocess.run([program, "--letter", file], capture_output=True, text=True, timeout=10)
-    refusal = f"stay-on-the-line: {file}: it isn't a plain file\n"
-    assert (ended.returncode, ended.stdout, ended.stderr) == (1, "", refusal), ended
+    with Player("--letter", "mine.txt") as player:
+        player.press("", "2,000")
+        player.press(" dd ", "💌")
+        player.type("qq")
+        player.wait_for("of 2000 letters delivered.\r\n", player.printed)
+        assert player.child.wait(10) == 0
 
 
 send_the_largest_letter()
 os.mkfifo("pipe")
-refuse_without_waiting("pipe")
-refuse_without_waiting("/dev/zero")
+for file in ("pipe", "/dev/zero"):
+    expect_refusal(file, "it isn't a plain file")

@@ -15,6 +15,20 @@ program = os.environ["PROGRAM"]
 end_of_frame = b"\x1b[?2026l"
 
 
+# Expects --letter to refuse this file. The program's home is the script's own folder.
+def expect_refusal(file, reason, cwd=None):
+    ended = subprocess.run(
+        [program, "--letter", file],
+        cwd=cwd,
+        env={"HOME": os.getcwd()},
+        capture_output=True,
+        text=True,
+        timeout=10,
+    )
+    refusal = f"stay-on-the-line: {file}: {reason}\n"
+    assert (ended.returncode, ended.stdout, ended.stderr) == (1, "", refusal), (cwd, ended)
+
+
 class Player:
     def __init__(self, *arguments, home=None, **streams):
         self.home = home or tempfile.mkdtemp(dir=os.getcwd())
@@ -59,18 +73,25 @@ class Player:
     def words(self):
         return " ".join("".join("".join(self.rows[row]) for row in sorted(self.rows)).split())
 
+    # What has been written since the last frame, as it is once the full screen has gone.
+    def printed(self):
+        return self.unplayed.decode(errors="replace")
+
     def watch(self, seconds):
         deadline = time.monotonic() + seconds
         while time.monotonic() < deadline:
             if select.select([self.terminal], [], [], 0.01)[0]:
                 self.take_output(os.read(self.terminal, 65536))
 
+    def wait_for(self, expected, look):
+        deadline = time.monotonic() + 20
+        while expected not in look():
+            assert time.monotonic() < deadline, f"it didn't show {expected}, but {look()}"
+            self.watch(0.05)
+
     def press(self, keys, expected):
         self.type(keys)
-        deadline = time.monotonic() + 20
-        while expected not in self.words():
-            assert time.monotonic() < deadline, f"it didn't show {expected}, but {self.words()}"
-            self.watch(0.05)
+        self.wait_for(expected, self.words)
 
     def stop_output(self):
         termios.tcflow(self.far_end, termios.TCOOFF)
