@@ -4,6 +4,7 @@ import system { FakeDisk }
 import ./bands
 import ./game { delivered_in }
 import ./night { Night }
+import ./player { Player, Window, down, left, right, smallest_window, up, usual_window }
 import ./playing { announce_at, play_ticks, play_to_end }
 import ./save { env_with_home, saved_at }
 import ./screen_text { has_words, panel_words, screen_words }
@@ -12,57 +13,22 @@ import ./week { Week, week_at, week_with }
 
 with Env = env_with_home(), Fs, Disk, FileInfo, FileControl = FakeDisk.new()
 
-const up = "\x1b[A"
-const down = "\x1b[B"
-const right = "\x1b[C"
-const left = "\x1b[D"
-
-type Player { app: App, session: ui.Session }
-
-fn Player.new(size: (Int, Int) = (80, 24)) -> Player {
-  var player = Player { app: App.new(Game.new(0)), session: ui.Session.new(size) }
-  _ = player.screen()
-  player
-}
-
-fn Player.screen(edit self) -> Text {
-  @session.render((edit provider) => with ui.View = edit provider { show(edit @app) }).text()
-}
-
-fn Player.press(edit self, keys: Str) {
-  @session.send_keys(keys)
-  _ = @screen()
-}
-
-// The real event loop draws a frame at each resize, which is when the view learns its new size.
-fn Player.resize(edit self, size: (Int, Int)) {
-  @session.resize(size)
-  _ = @screen()
-}
-
-fn Player.wait(edit self, ticks: Int) {
-  for _ in 0..ticks {
-    @session.advance(tick_length)
-    _ = @screen()
-  }
-}
-
 test "the letter appears as it arrives, beside the time" {
-  var player = Player.new()
+  var player = Player.in_call(Game.new(0))
   player.wait(20)
   expect player.screen().contains("│ Dearest ▌")
   expect player.screen().contains("8 of {player.app.game.call.near.letter.size} letters  0:02.0")
 }
 
 test "the arrows or WASD aim, and Space or Enter announces" {
-  var player = Player.new()
+  var player = Player.in_call(Game.new(0))
   player.press(each("{up}{up}{up}{down}{right}{right}{left} ", "wwwsdda\r"))
   player.wait(8)
   expect player.app.game.call.far.tone == Tone { pitch: 8, width: :medium }
 }
 
 test "the screen shows what's on the wire, and the status for the player's aim" {
-  var player = Player.new((min_columns, min_rows))
+  var player = Player.in_call(Game.new(0), smallest_window)
   player.wait(8)
   player.press(up)
   expect player.screen().contains("» Dear »")
@@ -70,7 +36,7 @@ test "the screen shows what's on the wire, and the status for the player's aim" 
 }
 
 test "no other key announces the aim" {
-  var player = Player.new()
+  var player = Player.in_call(Game.new(0))
   player.press("{up}{right}{down}{left}wdsa{up}pp\tnrx")
   player.wait(3 * protocol.round_trip_ticks)
   expect player.app.game.aim != tone.meeting_tone and player.app.game.call.ticks == 24
@@ -79,7 +45,7 @@ test "no other key announces the aim" {
 }
 
 test "p holds the call, and nothing can be announced meanwhile" {
-  var player = Player.new()
+  var player = Player.in_call(Game.new(0))
   player.wait(10)
   player.press("p{up}")
   player.wait(10)
@@ -90,7 +56,7 @@ test "p holds the call, and nothing can be announced meanwhile" {
 }
 
 test "q hangs up and shows what arrived, and a second q quits" {
-  var player = Player.new()
+  var player = Player.in_call(Game.new(0))
   player.wait(20)
   player.press(each("q", "pq"))
   expect player.screen().contains("You hung up after 0:02.0")
@@ -102,7 +68,7 @@ test "q hangs up and shows what arrived, and a second q quits" {
 }
 
 test "a hang-up at any moment shows just the text that arrived, and the time" (ticks: u8) {
-  var player = Player.new((min_columns, min_rows))
+  var player = Player.in_call(Game.new(0), smallest_window)
   play_ticks(edit player.app.game, 4 * Int(ticks))
   call = player.app.game.call
   player.press("q")
@@ -113,8 +79,7 @@ test "a hang-up at any moment shows just the text that arrived, and the time" (t
 
 test "r dials the same line again, and n dials the next" {
   (key, line) = each(("r", 9999), ("n", 0))
-  var player = Player.new()
-  player.app.game = Game.new(9999)
+  var player = Player.in_call(Game.new(9999))
   player.wait(20)
   player.press("q{key}")
   player.wait(3)
@@ -122,7 +87,7 @@ test "r dials the same line again, and n dials the next" {
 }
 
 test "after a redial, the ending shows the best time" {
-  var player = Player.new((min_columns, min_rows))
+  var player = Player.in_call(Game.new(0), smallest_window)
   play_to_end(edit player.app.game)
   best = report.stopwatch(player.app.game.call.time())
   player.press("rq")
@@ -130,9 +95,8 @@ test "after a redial, the ending shows the best time" {
 }
 
 test "the live panel ends with the newest letters, and is full once they overflow it" {
-  size = each((min_columns, min_rows), (80, 24))
-  var player = Player.new(size)
-  player.app.game = Game.new(each(0..3))
+  size = each(smallest_window, usual_window)
+  var player = Player.in_call(Game.new(each(0..3)), size)
   while player.app.game.phase is :live {
     // A row may break at a space or inside a word, so spaces aren't compared.
     shown = live_panel(player.screen())
@@ -150,14 +114,14 @@ fn live_panel(screen: Str) -> List<Text> {
 }
 
 test "the legend says which tones each kind of noise jams, before and during a call" {
-  var player = Player.new((min_columns, min_rows))
-  player.app.game = each(Game.undialed(0), Game.new(0))
+  var player = Player.at_title(0, smallest_window)
+  player.press(each("", " "))
   expect player.screen().contains("░░ jams a wide tone  ▒▒ jams medium too  ▓▓ jams them all")
 }
 
 test "the screen has the whole picture of the line, as far ahead as the window is wide" {
-  (columns, rows) = each((min_columns, min_rows), (200, 50))
-  var player = Player.new((columns, rows))
+  (columns, rows) = each(smallest_window, (200, 50))
+  var player = Player.in_call(Game.new(0), (columns, rows))
   player.wait(60)
   var frame = tui.Frame.new((columns, scope.rows))
   scope.draw(edit frame, player.app.game)
@@ -165,22 +129,19 @@ test "the screen has the whole picture of the line, as far ahead as the window i
 }
 
 test "a delivered letter is shown whole, with its time" {
-  var player = Player.new(each((80, 24), (min_columns, min_rows)))
-  player.app.game = Game.new(each(0..3))
+  var player = Player.in_call(Game.new(each(0..3)), each(usual_window, smallest_window))
   play_to_end(edit player.app.game)
   expect panel_words(player.screen()) == Text.from_chars(player.app.game.call.near.letter)
   expect player.screen().contains("Delivered in {report.stopwatch(player.app.game.call.time())}")
 }
 
 test "the ending shows Mabel's answer" {
-  var player = Player.new((min_columns, min_rows))
-  player.app.game = delivered_in(39.9s)
+  var player = Player.in_call(delivered_in(39.9s), smallest_window)
   expect player.screen().contains("Mabel: \"Oh, Walter. All my lights came on at once.\"")
 }
 
 test "the instructions fit, and the clock doesn't start until Space is pressed" {
-  var player = Player.new((min_columns, min_rows))
-  player.app.game = Game.undialed(7)
+  var player = Player.at_title(7, smallest_window)
   player.wait(10)
   expect player.screen().contains("Space dial line 7") and not player.screen().contains("…")
   player.press(" ")
@@ -189,24 +150,24 @@ test "the instructions fit, and the clock doesn't start until Space is pressed" 
 }
 
 test "a window that's too small puts the call on hold" {
-  var player = Player.new()
+  var player = Player.in_call(Game.new(0))
   player.wait(10)
   player.resize(each((71, 24), (80, 21)))
   player.wait(10)
   expect player.screen().contains("at least 72 by 22")
-  player.resize((80, 24))
+  player.resize(usual_window)
   player.wait(10)
   expect player.screen().contains("ON HOLD") and player.app.game.call.ticks == 10
 }
 
 test "a hang-up in a window that's too small gives the time, and says how to read the text" {
-  var player = Player.new()
+  var player = Player.in_call(Game.new(0))
   player.wait(100)
   player.resize((40, 8))
   player.press("q")
   expect player.shows("You hung up after 0:10.0, with 48 of 575 letters")
   expect player.shows("at least 72 by 22")
-  player.resize((80, 24))
+  player.resize(usual_window)
   expect panel_words(player.screen()) == player.app.game.received_text().trim()
 }
 
@@ -221,8 +182,7 @@ test "an ending has the time, and either the whole text or the window size that 
   ticks: u8,
   is_redial: Bool,
 ) {
-  var player = Player.new((columns, rows))
-  player.app.game = Game.new(line)
+  var player = Player.in_call(Game.new(line), (columns, rows))
   if is_redial {
     play_to_end(edit player.app.game)
     player.app.game = player.app.game.redialed()
@@ -243,9 +203,7 @@ test "every screen can be drawn at any size, whatever is pressed" (
   rows: u8,
   choices: List<u8>,
 ) {
-  var player = Player.new((Int(columns), Int(rows)))
-  player.app.game = Game.undialed(0)
-  _ = player.screen()
+  var player = Player.at_title(0, (Int(columns), Int(rows)))
   for choice in choices.first_items(20) {
     events = player.session.active_events()
     player.session.send_event(events[choice % events.size])
@@ -256,11 +214,9 @@ test "every screen can be drawn at any size, whatever is pressed" (
 }
 
 test "the credit runs down in view, and stands out under 30 seconds" {
-  var player = Player.new((min_columns, min_rows))
-
   // This is the widest that the header gets.
   week = week_at(:wednesday, 9998).after_dial().after_call(2899, 500)
-  player.app.game = Game.dial(week)
+  var player = Player.in_call(Game.dial(week), smallest_window)
   expect player.screen().contains("0:00.0  Credit 0:30.1")
   player.wait(1)
   expect player.screen().contains("0:00.1  Credit 0:30.0")
@@ -272,27 +228,17 @@ test "the credit runs down in view, and stands out under 30 seconds" {
 
 test "a week's ending has all of the night's letter, the call's time and the credit" {
   night = each(Night.all)
-  var player = Player.new((min_columns, min_rows))
-  player.app.game = Game.dial(week_with(night, night.letter_size() - 1, 1m))
+  var player =
+    Player.in_call(Game.dial(week_with(night, night.letter_size() - 1, 1m)), smallest_window)
   play_to_end(edit player.app.game)
   expect panel_words(player.screen()) == night.text
-  player.resize(each((min_columns, min_rows), (40, 8)))
+  player.resize(each(smallest_window, (40, 8)))
   expect player.screen().contains("Delivered in 0:01.2")
     and player.screen().contains("Credit 0:53.8")
 }
 
-fn Player.shows(edit self, words: Str) -> Bool { has_words(@screen(), words) }
-
-// A player in the smallest window, who has just dialed this week's next call.
-fn Player.dialing(week: Week) -> Player {
-  var player = Player.new((min_columns, min_rows))
-  player.app.game = Game.dial(week)
-  player
-}
-
 test "w starts a week on the title screen's line, and only n leads back to it from an ending" {
-  var player = Player.new((min_columns, min_rows))
-  player.app.game = Game.undialed(9999)
+  var player = Player.at_title(9999, smallest_window)
   expect player.shows("w a week of calls")
   player.press("w")
   player.wait(10)
@@ -323,13 +269,14 @@ test "the week's screen says how often the aunt will pick up, and fits" {
     (:thursday, "will pick up every 15 seconds"),
     (:friday, "will pick up every 10 seconds"),
   )
-  var player = Player.dialing(week_at(night))
+  var player = Player.in_call(Game.dial(week_at(night)), smallest_window)
   player.press("qn")
   expect player.shows("The aunt {words} tonight.") and not player.shows("…")
 }
 
 test "a letter that took calls of 25.0 and 34.9 seconds is answered for 59.9, and Tuesday follows" {
-  var player = Player.dialing(Week.new(0).after_dial().after_call(250, 335))
+  var player =
+    Player.in_call(Game.dial(Week.new(0).after_dial().after_call(250, 335)), smallest_window)
   player.wait(1)
   player.press("{right} ")
   play_to_end(edit player.app.game)
@@ -356,7 +303,7 @@ test "a finished week gives its result and Mabel's last word, and Space sets up 
       "Best week: 0:00.0",
     ),
   )
-  var player = Player.dialing(week)
+  var player = Player.in_call(Game.dial(week), smallest_window)
   player.wait(30)
   expect player.shows("LOW CREDIT 0:00.0 {ending}")
   player.press("n")
@@ -371,8 +318,7 @@ test "a new week, a dial and each way that a call ends are saved at once" {
     each((6.1s, 80, ""), (6.2s, 80, ""), (7s, 80, "q"), (7s, 80, "pq"), (7s, 40, "q"))
   start = week_with(:friday, 566, credit)
   save.write(start)
-  var player = Player.new()
-  player.app.game = Game.undialed(42)
+  var player = Player.at_title(42)
   player.press("w ")
   player.wait(10)
   expect save.read() == start.after_dial()
@@ -391,8 +337,7 @@ test "when saving fails, every screen says so and still fits, until a save works
   // This night's time gets the longest of Mabel's answers.
   save.write(week_at(night).after_dial().after_call(450, night.letter_size() - 1))
   Fs.free_bytes = 0
-  var player = Player.new((min_columns, min_rows))
-  player.app.game = Game.undialed(0)
+  var player = Player.at_title(0, smallest_window)
   player.press("w ")
   expect player.shows("q hang up NOT SAVED") and not player.shows("…")
   player.wait(12)
@@ -410,8 +355,7 @@ test "w names a save that's cut in half and leaves it alone, and a single call s
   save.write(Week.new(0))
   whole = io.read(saved_at)
   Fs.files[saved_at] = copy whole[..whole.size / 2]
-  var player = Player.new((min_columns, min_rows))
-  player.app.game = Game.undialed(1)
+  var player = Player.at_title(1, smallest_window)
   player.press("w")
   expect player.shows("The save can't be read") and player.shows(saved_at) and not player.shows("…")
 
@@ -444,19 +388,13 @@ fn Ledger.credit(self) -> Duration {
   7m - 5s * @dials - Duration.from_ms(@times.sum(time => time.ms()))
 }
 
-fn Player.returning(line: bands.LineNumber) -> Player {
-  var player = Player.new((min_columns, min_rows))
-  player.app.game = Game.undialed(line)
-  player.press("w")
-  player
-}
-
 test "through any calls, quits and kills, the week agrees with a ledger" (
   line: bands.LineNumber,
   attempts: Attempts,
 ) {
   run_as_written()
-  var player = Player.returning(line), ledger = Ledger { line }
+  var player = Player.at_title(line, smallest_window), ledger = Ledger { line }
+  player.press("w")
   for attempt in attempts {
     is_over = ledger.night == 5 or ledger.credit() <= 5s
     expect player.shows("set up a new week") == is_over
@@ -493,7 +431,11 @@ test "through any calls, quits and kills, the week agrees with a ledger" (
       :kill => {}
     }
 
-    if attempt.exit is not :back_to_week { player = Player.returning(42) }
+    if attempt.exit is not :back_to_week {
+      player = Player.at_title(42, smallest_window)
+      player.press("w")
+    }
+
     expect ledger.credit() >= 0s
     expect player.shows("{report.stopwatch(ledger.credit())} Next line {ledger.line} ")
     for index, night in Night.all {
@@ -516,8 +458,7 @@ test "through any calls, quits and kills, the week agrees with a ledger" (
 test "the title screen counts my own letter, shows none of it, and still fits" {
   (size, count) = each((1, "1 letter"), (2000, "2,000 letters"))
   Fs.files[saved_at] = []
-  var player = Player.new((min_columns, min_rows))
-  player.app.game = Game.undialed(0, "é".repeat(size).char_list())
+  var player = Player.at_title(0, smallest_window, "é".repeat(size).char_list())
   (keys, last_words) = each(("", "the meeting pitch, ♥."), ("w", "and press w again."))
   player.press(keys)
   expect player.shows("Your own letter will be sent. It has {count}.") and not player.shows("é")
@@ -525,8 +466,7 @@ test "the title screen counts my own letter, shows none of it, and still fits" {
 }
 
 test "the live panel keeps my line breaks, and its cursor follows the last one" {
-  var player = Player.new()
-  player.app.game = Game.new(0, "a\nb\nc".char_list())
+  var player = Player.in_call(Game.new(0, "a\nb\nc".char_list()))
   player.wait(12)
   expect live_panel(player.screen()) == ["a", "b", "▌"]
 }
@@ -536,8 +476,7 @@ test "an ending shows all of my letter if it just fits, and otherwise its end an
   (is_redial, room) = each((false, 12), (true, 10))
   count = each(room, room + 1)
   lines = List.filled_by(count, index => "{index}".pad_end(66, 'x'))
-  var player = Player.new((min_columns, min_rows))
-  player.app.game = Game.new(0, lines.join("\n").char_list())
+  var player = Player.in_call(Game.new(0, lines.join("\n").char_list()), smallest_window)
   play_to_end(edit player.app.game)
   if is_redial {
     player.press("r")
@@ -573,8 +512,8 @@ test "the ending of any letter has its time and answer, and hides no text withou
   is_redial: Bool,
 ) {
   letter = fragments.map(fragment => fragment.text).join("") + "W."
-  var player = Player.new((min_columns + spare.0, min_rows + spare.1))
-  player.app.game = Game.new(0, letter.char_list())
+  var player =
+    Player.in_call(Game.new(0, letter.char_list()), (min_columns + spare.0, min_rows + spare.1))
   if is_redial {
     play_to_end(edit player.app.game)
     player.app.game = player.app.game.redialed()
@@ -596,8 +535,7 @@ test "the ending of any letter has its time and answer, and hides no text withou
 
 test "a hang-up just after a line break hides no text without saying so" {
   count = each(10..=14)
-  var player = Player.new((min_columns, min_rows))
-  player.app.game = Game.new(0, "{"ACK\n".repeat(20)}W.".char_list())
+  var player = Player.in_call(Game.new(0, "{"ACK\n".repeat(20)}W.".char_list()), smallest_window)
   while player.app.game.call.far.received.size < 4 * count { player.app.game.tick() }
   player.press("q")
   expect (player.screen().count("ACK") == count) != player.shows("To read it all")
@@ -605,8 +543,7 @@ test "a hang-up just after a line break hides no text without saying so" {
 }
 
 test "with Caps Lock on, I can steer, pause, hang up, redial and open the week" {
-  var player = Player.new()
-  player.app.game = Game.undialed(0)
+  var player = Player.at_title(0)
   player.press(" WWDD ")
   player.wait(12)
   call = player.app.game.call
@@ -622,24 +559,22 @@ test "with Caps Lock on, I can steer, pause, hang up, redial and open the week" 
     expect player.shows(words)
   }
 
-  player.app.game = Game.undialed(0)
+  player = Player.at_title(0)
   player.press("W")
   expect player.shows("Credit 7:00.0 Next line 0")
 }
 
 // Starts afresh and types these keys, and returns the screen a moment later, and whether it quit.
-fn after_typing(size: (Int, Int), keys: Str) -> (Text, Bool) {
+fn after_typing(size: Window, keys: Str) -> (Text, Bool) {
   io.remove(saved_at)
-  var player = Player.new(size)
-  player.app.game = Game.undialed(0)
-  _ = player.screen()
+  var player = Player.at_title(0, size)
   player.press(keys)
   player.wait(2)
   (player.screen(), player.session.has_quit())
 }
 
 test "on every screen, every capital does just what its small letter does" {
-  size = each((80, 24), (40, 8))
+  size = each(usual_window, (40, 8))
   way_there = each("", " ", " d", " p", " q", "w", "w ", "w p", "w q")
   for letter in "abcdefghijklmnopqrstuvwxyz".chars {
     expect after_typing(size, "{way_there}{letter.upper_ascii()}")
