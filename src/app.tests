@@ -1,7 +1,8 @@
 // Tests of when the week is saved. They run the real program on a simulated machine.
-import server/scenarios { read_file, set_disk_fault, start_command }
-import ./machine { on_machine, open_week, press, quit, see }
-import ./save { saved_at }
+import file_details
+import server/scenarios { read_file, set_disk_fault, start_command, write_file }
+import ./machine { on_machine, open_week, press, quit, see, week_in }
+import ./save { save_folder, saved_at, tuesday_save }
 
 test "however a week's call is ended, it's saved and printed, and the next start goes on from there"
     with scenarios {
@@ -101,5 +102,24 @@ test "a call doesn't start until its fee has been saved, and the clock skips tha
     // The first tick is timed from the key, so it's due by now.
     see(program, "0:00.1 Credit 6:54.9")
     program.signal(:kill)
+  })
+}
+
+test "a save that's a link within its folder is followed, and stays a link" with scenarios {
+  kept = "{save_folder}/kept.json"
+  on_machine(() => {
+    write_file(kept, tuesday_save)
+    scenarios.main_host().run_function(() => file_details.make_symlink("kept.json", saved_at))
+    program = open_week(0, "Credit 5:00.0 Next line 0")
+    press(program, " ", "0:01.2", after: 1.2s)
+    press(program, "q", "You hung up")
+    quit(program)
+
+    scenarios.main_host().run_function(() => {
+      expect file_details.link_target(saved_at) == "kept.json".bytes
+    })
+
+    expect week_in(kept) is some(week)
+      and (week.received, week.dials, week.credit(), week.next_line) == (16, 3, 4m + 53.8s, 1)
   })
 }

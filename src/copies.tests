@@ -1,10 +1,13 @@
 // Tests of several copies of the game that share one save.
 import io
-import json
 import server/scenarios { read_file, set_disk_fault, start_command, write_file }
-import ./machine { on_machine, open_elsewhere, open_week, press, quit, see, shows }
-import ./save { save_folder, saved_at }
+import ./machine { on_machine, open_elsewhere, open_week, press, quit, see, shows, week_in }
+import ./save { save_folder, saved_at, tuesday_save }
 import ./week { Week }
+
+fn remove_save_folder() {
+  scenarios.main_host().run_function(() => io.remove_tree(save_folder))
+}
 
 test "a second copy can't open the week until the first has ended, so a win stands" with scenarios {
   on_machine(() => {
@@ -91,6 +94,38 @@ test "a week that began with nowhere to save is saved later, unless another copy
   })
 }
 
+test "a save that's damaged or removed during a call is made again, and the week is still locked"
+    with scenarios {
+  is_removed = each(false, true)
+  on_machine(() => {
+    first = open_week(0, "Credit 7:00.0")
+    press(first, " ", "0:03.0", after: 3s)
+    press(first, "p", "ON HOLD")
+    if is_removed { remove_save_folder() } else { write_file(saved_at, "oops") }
+    press(first, "q", "You hung up")
+    expect not shows(first, "NOT SAVED")
+    expect week_in(saved_at) is some(week)
+      and (week.received, week.dials, week.credit()) == (12, 1, 6m + 52s)
+    quit(open_week(0, open_elsewhere))
+    quit(first)
+  })
+}
+
+test "a good save that appears during a call is left alone, and I'm told so" with scenarios {
+  on_machine(() => {
+    program = open_week(0, "Credit 7:00.0")
+    press(program, " ", "0:03.0", after: 3s)
+    press(program, "p", "ON HOLD")
+    write_file(saved_at, tuesday_save)
+    press(program, "q", "q quit NOT SAVED")
+    quit(program)
+    expect program.terminal_output().contains(
+      "stay-on-the-line: your week wasn't saved: another copy of the game has saved a week"
+    )
+    expect read_file(saved_at) == tuesday_save
+  })
+}
+
 // Which of three running copies acts.
 type Seat = Int where 0 <= it < 3
 
@@ -100,7 +135,7 @@ type Turns = List<Turn> where it.size <= 12
 
 // Expects the save to have lost nothing since it was last looked at.
 fn expect_progress(edit latest: Week?) {
-  saved = read_file(saved_at).map(text => json.decode_saved<Week>(text))
+  saved = week_in(saved_at)
   if latest is some(before) {
     expect saved is some(after)
       and after.dials >= before.dials
@@ -134,7 +169,7 @@ test "whatever copies do, and whatever becomes of the folder, no save undoes ano
           copies[seat] = start_command("--line 0", has_terminal: true)
         }
         :clear_folder(is_blocked) => {
-          scenarios.main_host().run_function(() => io.remove_tree(save_folder))
+          remove_save_folder()
           if is_blocked { write_file(save_folder, "") }
           latest = none
         }

@@ -1,9 +1,11 @@
 // Helpers that run copies of the real program on a simulated machine, which has a home folder.
+import json
 import sim
-import server/scenarios { HostProcess, start_command }
+import server/scenarios { HostProcess, read_file, start_command }
 import ./bands { LineNumber }
 import ./main
 import ./screen_text { emulated_screen, has_words }
+import ./week { Week }
 
 pub const open_elsewhere = "The week is open in another copy of the game."
 
@@ -39,3 +41,5 @@ pub fn quit(program: HostProcess) {
   program.type_text("q")
   expect program.wait_for_exit(5s) == 0
 }
+
+pub fn week_in(file: Str) -> Week? { read_file(file).map(text => json.decode_saved<Week>(text)) }

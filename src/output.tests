@@ -83,8 +83,8 @@ fn Unread.next(edit self, max_bytes: Int) -> List<u8> {
   replace(edit @keys, rest)
 }
 
-// Dials on line 0 by these keys, and plays the scene, whose steps then fall between ticks.
-fn in_a_call(keys: Str, scene: concurrent fn()) {
+// Starts on line 0, types these keys, and plays the scene, whose steps then fall between ticks.
+fn after_keys(keys: Str, scene: concurrent fn()) {
   run_as_written()
   sim.set_max_delay(0ms)
   Env.arguments = ["--line", "0"]
@@ -120,7 +120,7 @@ fn expect_saved_at(time: Duration) {
 
 test "a stall puts any call on hold, until I go on once the picture is back" {
   (dial, key) = (each("w ", " "), each("", "p", " ", "\r"))
-  in_a_call(dial, () => {
+  after_keys(dial, () => {
     wait(20s)
     Valve.set(0)
     wait(3s)
@@ -136,9 +136,23 @@ test "a stall puts any call on hold, until I go on once the picture is back" {
   })
 }
 
+test "a dial in a stall costs its fee, and is on hold from the start" {
+  after_keys("w", () => {
+    Valve.set(0)
+    wait(3s)
+    press(" ", 5s)
+    Valve.set(plenty)
+    wait(500ms)
+    expect has_words(picture(), "ON HOLD") and has_words(picture(), "0:00.0 Credit 6:55.0")
+    expect saved().dials == 1
+    press("p", 1250ms)
+    expect has_words(picture(), " 4 of 575 letters 0:01.2 Credit 6:53.8")
+  })
+}
+
 test "q or Ctrl-C in a stall ends the call at the held time, and saves it so" {
   key = each("q", "\x03")
-  in_a_call("w ", () => {
+  after_keys("w ", () => {
     wait(20s)
     Valve.set(0)
     wait(3s)
@@ -151,7 +165,7 @@ test "q or Ctrl-C in a stall ends the call at the held time, and saves it so" {
 }
 
 test "a key that was stuck in the stall, and arrives as it ends, leaves the call on hold" {
-  in_a_call("w ", () => {
+  after_keys("w ", () => {
     Valve.set(0)
     wait(3s)
     Valve.set(plenty)
@@ -164,7 +178,7 @@ test "a key that was stuck in the stall, and arrives as it ends, leaves the call
 test "a signal in a stall saves the call at the held time" {
   (signal, pause) = (each(unix.SignalKind.term, :hup, :int, :quit), each("", "p"))
   Signals.after(23050ms, signal)
-  in_a_call("w ", () => {
+  after_keys("w ", () => {
     wait(20s)
     press(pause)
     Valve.set(0)
@@ -207,7 +221,7 @@ test "whenever stalls come, and whatever is typed in them, each holds the call a
   stalls: Stalls,
 ) {
   set_time_limit(120s)
-  in_a_call(
+  after_keys(
     "w ",
     () => for stall in stalls {
       wait(Duration.from_ms(stall.delay))
@@ -237,7 +251,7 @@ test "whenever stalls come, and whatever is typed in them, each holds the call a
 
 test "a terminal that's slow, or that hiccups, causes no hold" {
   (bytes, gap) = each((plenty, 900ms), (300, 50ms), (2000, 700ms))
-  in_a_call("w ", () => {
+  after_keys("w ", () => {
     press("p", 5s)
     press("p")
     for _ in 0..30 {
@@ -254,7 +268,7 @@ test "a terminal that's slow, or that hiccups, causes no hold" {
 }
 
 test "one write that runs out of time, as on a busy machine, causes no hold" {
-  in_a_call("w ", () => {
+  after_keys("w ", () => {
     press("p", 5s)
     Valve.set(0)
     press("p", offer_time + 1ms)

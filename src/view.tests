@@ -581,3 +581,47 @@ test "on every screen, every capital does just what its small letter does" {
       == after_typing(size, "{way_there}{letter}")
   }
 }
+
+test "a last line of 66 letters just fits the smallest ending, and one of 67 needs another column" {
+  (width, time) = each((66, "0:20.4"), (67, "0:21.2"))
+  letter = "a\n".repeat(11) + "x".repeat(width)
+  var player = Player.in_call(Game.new(0, letter.char_list()), smallest_window)
+  play_to_end(edit player.app.game)
+  expect player.shows("Delivered in {time}")
+  if width == 67 {
+    expect player.shows("The end of what Mabel received") and player.shows("To read it all")
+    expect panel_words(player.screen()) == "{"a ".repeat(9)}{"x".repeat(66)} x"
+    player.resize((73, 22))
+  }
+
+  expect panel_words(player.screen()) == screen_words(letter)
+  expect not player.shows("The end of") and not player.shows("To read it all")
+}
+
+test "Enter dials from the title screen, and ends a hold without announcing the aim" {
+  var player = Player.at_title(0)
+  player.press("\r")
+  player.wait(12)
+  player.press("wp\r")
+  player.wait(16)
+  expect player.shows("12 of 575 letters 0:02.8")
+  expect player.shows("Press Space to announce 2000 Hz narrow.")
+}
+
+test "Enter dials from the week's screen" {
+  var player = Player.at_title(0)
+  player.press("w\r")
+  expect player.shows("Monday line 0 0 of 575 letters 0:00.0 Credit 6:55.0")
+}
+
+test "a dial in a window that's too small costs its fee, and is on hold from the start" {
+  var player = Player.at_title(0, (71, 22))
+  player.press("w ")
+  player.wait(50)
+  expect player.shows("at least 72 by 22")
+  player.resize(smallest_window)
+  expect player.shows("ON HOLD") and player.shows("0:00.0 Credit 6:55.0")
+  player.press("p")
+  player.wait(12)
+  expect player.shows(" 4 of 575 letters 0:01.2 Credit 6:53.8")
+}
