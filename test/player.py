@@ -12,6 +12,7 @@ import termios
 import time
 
 program = os.environ["PROGRAM"]
+enter_full_screen = b"\x1b[?1049h"
 end_of_frame = b"\x1b[?2026l"
 
 
@@ -30,16 +31,16 @@ def expect_refusal(file, reason, cwd=None):
 
 
 class Player:
-    def __init__(self, *arguments, home=None, **streams):
+    def __init__(self, *arguments, home=None, command=(program, "--line", "0"), **options):
         self.home = home or tempfile.mkdtemp(dir=os.getcwd())
         self.terminal, self.far_end = pty.openpty()
         fcntl.ioctl(self.terminal, termios.TIOCSWINSZ, struct.pack("4H", 24, 80, 0, 0))
         self.unplayed, self.rows = b"", {}
         self.child = subprocess.Popen(
-            [program, "--line", "0", *arguments],
-            env={"HOME": self.home, "TERM": "xterm"},
+            [*command, *arguments],
+            env={"HOME": self.home, "TERM": "xterm", "PROGRAM": program},
             start_new_session=True,
-            **{"stdin": self.far_end, "stdout": self.far_end, "stderr": self.far_end, **streams},
+            **{"stdin": self.far_end, "stdout": self.far_end, "stderr": self.far_end, **options},
         )
 
     def __enter__(self):
@@ -57,6 +58,7 @@ class Player:
     # Plays each frame on the cells once all of it has come.
     def take_output(self, output):
         frames, _, self.unplayed = (self.unplayed + output).rpartition(end_of_frame)
+        frames = frames.rpartition(enter_full_screen)[2]  # A shell may have written before that.
         row, column = 1, 1
         for numbers, command, char in re.findall(r"\x1b\[([0-?]*)(.)|(.)", frames.decode()):
             if command == "H":
@@ -72,6 +74,11 @@ class Player:
     # What the full screen shows, with single spaces between its words.
     def words(self):
         return " ".join("".join("".join(self.rows[row]) for row in sorted(self.rows)).split())
+
+    # As the header shows them, in the first minute of a call that sends Monday's letter.
+    def letters_and_ticks(self):
+        letters, seconds = re.search(r"(\d+) of 575 letters 0:(\S+)", self.words()).groups()
+        return int(letters), round(float(seconds) * 10)
 
     # What has been written since the last frame, as it is once the full screen has gone.
     def printed(self):

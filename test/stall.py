@@ -1,7 +1,6 @@
 #!/usr/bin/env python3
 # Stalls the built program's terminal. Only a real one blocks the whole program in a write.
 import multiprocessing
-import re
 import signal
 import sys
 import time
@@ -14,11 +13,6 @@ from player import Player
 def start_a_call(player):
     player.press("", "dial line")
     player.press("w ", "│ Dearest ")
-
-
-def shown_letters_and_ticks(player):
-    letters, time_shown = re.search(r"(\d+) of 575 letters 0:(\S+)", player.words()).groups()
-    return int(letters), round(float(time_shown) * 10)
 
 
 # Each thing that makes the program write to its terminal.
@@ -42,7 +36,7 @@ def a_signal_saves_the_call(number, is_paused, disturbance):
             player.press("p", "ON HOLD")
 
         player.stop_output()
-        letters, ticks = shown_letters_and_ticks(player)
+        letters, ticks = player.letters_and_ticks()
         disturbances[disturbance](player)
         time.sleep(3)
         player.child.send_signal(number)
@@ -57,13 +51,13 @@ def a_stall_holds_the_call(key):
         start_a_call(player)
         player.stop_output()
         player.watch(3)
-        _, ticks = shown_letters_and_ticks(player)
+        _, ticks = player.letters_and_ticks()
         player.type(key)
         time.sleep(1)
         player.start_output()
         player.press("", "ON HOLD")
         player.watch(3)
-        assert "ON HOLD" in player.words() and shown_letters_and_ticks(player)[1] <= ticks + 20
+        assert "ON HOLD" in player.words() and player.letters_and_ticks()[1] <= ticks + 20
         player.press("p", "│ Dearest Mabel, it")
 
 
