@@ -1,8 +1,9 @@
 // A Session runs the view with no terminal.
 import io
 import system { FakeDisk }
+import extra/tui
 import ./bands
-import ./game { delivered_in }
+import ./game { Game, delivered_in }
 import ./night { Night }
 import ./player { Player, Window, down, left, right, smallest_window, up, usual_window }
 import ./playing { announce_at, play_ticks, play_to_end }
@@ -10,6 +11,10 @@ import ./save { env_with_home, saved_at }
 import ./screen_text { has_words, panel_words, screen_words }
 import ./tone { Tone }
 import ./week { Week, week_at, week_with }
+import ./widgets { min_columns, min_rows }
+import ./protocol
+import ./report
+import ./scope
 
 with Env = env_with_home(), Fs, Disk, FileInfo, FileControl = FakeDisk.new()
 

@@ -1,26 +1,33 @@
-// Draws how the week stands.
+// The week's screen, which shows between its calls, and its keys.
 import extra/term_ui as ui
+import ./app { App }
+import ./keys { is_any_pressed, is_pressed, key_help }
 import ./night { Night }
-import ./palette { alarm_tag, faint, far_style, near_style, strong }
+import ./palette { alarm, faint, far_style, near_style, strong }
 import ./protocol { tick_length }
 import ./report { stopwatch }
 import ./week { Week }
-
-const low_credit = 30s
+import ./widgets { credit }
 
 const rules =
   "Deliver all five letters on one card. Dialing costs 5 seconds, and then the credit runs "
     + "down with the clock. If you hang up, Mabel keeps what she has."
 
-pub fn credit(week: Week) {
-  if week.credit() < low_credit {
-    ui.label("LOW CREDIT {stopwatch(week.credit())}", style: alarm_tag)
-  } else {
-    ui.label("Credit {stopwatch(week.credit())}")
+pub fn show(edit app: App, week: Week) {
+  summary(week)
+  if app.unsaved is some(unsaved) {
+    ui.column(padding: (3, 0), () => {
+      ui.text("Saving failed, but you can play on. {unsaved.problem.message}", style: alarm)
+    })
   }
+
+  action = if week.standing() is :open { "dial" } else { "set up a new week" }
+  key_help([("Space", action), ("q", "quit")])
+  if is_any_pressed([:char(' '), :enter]) { app.go_on() }
+  if is_pressed(:char('q')) { ui.quit() }
 }
 
-pub fn summary(week: Week) {
+fn summary(week: Week) {
   ui.column(height: :fill, gap: 1, padding: (3, 0), () => {
     ui.label("A   W E E K   O F   C A L L S", style: far_style, align: :center)
     ui.column(() => for night in Night.all { night_row(week, night) })
