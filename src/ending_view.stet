@@ -8,14 +8,14 @@ import ./palette { far_style, strong }
 import ./report
 import ./widgets { credit, has_room, header, last_rows, min_columns, min_rows }
 
+const gap = 1  // The blank rows between the ending's parts.
+const panel_padding: (Size, Size) = (1, 0)
+const border = 1  // ui.panel's is always this thick.
+
 // No key that's used to steer does anything here, since the call may end in the middle of a dodge.
 pub fn show(edit app: App) {
   ui.with_size((columns, rows) => {
-    if has_room(columns, rows) {
-      full_ending(app.game, columns, rows)
-    } else {
-      short_ending(app.game)
-    }
+    if has_room(columns, rows) { full_ending(app.game) } else { short_ending(app.game) }
   })
 
   if app.game.dialed is none {
@@ -28,13 +28,11 @@ pub fn show(edit app: App) {
   if is_pressed(:char('q')) { ui.quit() }
 }
 
-fn full_ending(game: Game, columns: Size, rows: Size) {
+fn full_ending(game: Game) {
   header(game)
-  ui.column(height: :fill, gap: 1, padding: (1, 1), () => {
+  ui.column(height: :fill, gap: gap, padding: (1, 1), () => {
     ui.label(report.outcome(game), style: strong, align: :center)
-    if ending_fits(game, columns, rows) { whole_text(game) } else { end_of_text(game) }
-    ui.text(spoken_answer(game), style: far_style, align: :center)
-    if report.comparison(game) is some(comparison) { ui.label(comparison, align: :center) }
+    ui.with_size((columns, rows) => letter_and_remarks(game, columns, rows))
   })
 
   if game.dialed is none {
@@ -44,39 +42,46 @@ fn full_ending(game: Game, columns: Size, rows: Size) {
   }
 }
 
-fn spoken_answer(game: Game) -> Text { "Mabel: \"{report.answer(game)}\"" }
-
-// Whether `full_ending` has room for all that arrived. The player's own letter may be too long.
-fn ending_fits(game: Game, columns: Size, rows: Size) -> Bool {
-  // The header, the outcome, the panel's two borders, the keys and four blank rows.
-  fixed_rows = 9
-  comparison_rows = if report.comparison(game) is none { 0 } else { 2 }
-
-  // Each side has a margin, and the panel adds a border and padding.
-  answer_rows = row_count(spoken_answer(game), columns - 2)
-  text_rows = row_count(game.received_text(), columns - 6)
-  fixed_rows + comparison_rows + answer_rows + text_rows <= rows
+// Fills what the rest of the ending leaves. The remarks always show, so a long letter gives way.
+fn letter_and_remarks(game: Game, columns: Size, rows: Size) {
+  letter = Run { text: game.received_text() }
+  remarks = remarks_on(game)
+  rows_left = rows - remarks.sum(remark => gap + row_count(remark, columns))
+  ui.column(height: :fill, gap: gap, () => {
+    if panel_rows(letter, columns) <= rows_left { whole_letter(letter) } else { end_of(letter) }
+    for remark in remarks { ui.styled_text([remark], align: :center) }
+  })
 }
 
-fn row_count(text: Str, columns: Size) -> Size { tui.wrap([Run { text }], columns).size }
+// Mabel's answer, and then any best time.
+fn remarks_on(game: Game) -> List<Run> {
+  answer = Run { text: "Mabel: \"{report.answer(game)}\"", style: far_style }
+  if report.comparison(game) is some(text) { [answer, Run { text }] } else { [answer] }
+}
 
-fn whole_text(game: Game) {
-  ui.panel("What Mabel received", padding: (1, 0), border_style: far_style, () => {
-    ui.text(game.received_text())
-  })
+fn whole_letter(letter: Run) {
+  panel("What Mabel received", :auto, () => ui.text(letter.text))
 }
 
 // The last piece ends the call as it arrives, so the end is the part that nobody has read yet.
-fn end_of_text(game: Game) {
+fn end_of(letter: Run) {
   ui.column(() => {
-    title = "The end of what Mabel received"
-    ui.panel(title, height: :fill, padding: (1, 0), border_style: far_style, () => {
-      last_rows([Run { text: game.received_text() }])
-    })
-
+    panel("The end of what Mabel received", :fill, () => last_rows([letter]))
     ui.label("To read it all, enlarge the window, or press q to quit and print it.", align: :center)
   })
 }
+
+fn panel(title: Str, height: ui.Length, contents: fn()) {
+  ui.panel(title, height: height, padding: panel_padding, border_style: far_style, contents)
+}
+
+// How tall a `panel` of this width has to be to show the whole letter.
+fn panel_rows(letter: Run, columns: Size) -> Size {
+  (side_padding, top_padding) = panel_padding
+  row_count(letter, columns - 2 * (border + side_padding)) + 2 * (border + top_padding)
+}
+
+fn row_count(run: Run, columns: Size) -> Size { tui.wrap([run], columns).size }
 
 fn short_ending(game: Game) {
   ui.text(report.outcome(game), style: strong)
