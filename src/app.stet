@@ -34,7 +34,7 @@ pub fn App.open_week(edit self) {
 pub fn App.go_on(edit self) {
   week = @between_calls.take() else return
   if week.standing() is not :open { return @set_up(week.next()) }
-  @game = Game.dial(week)
+  @game = Game.dial_in_week(week)
   @save_call()
 }
 

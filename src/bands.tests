@@ -89,7 +89,7 @@ test "careful steering wins a week, and no steering loses it" {
   is_careful = each(true, false)
   var week = Week.new(each(0, 42, 9999))
   while week.standing() is :open {
-    var game = Game.dial(week)
+    var game = Game.dial_in_week(week)
     while game.phase is :live {
       if is_careful
           and game.call.ticks % round_trip_ticks == 0

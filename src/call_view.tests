@@ -18,7 +18,7 @@ fn live_panel(screen: Str) -> List<Text> {
 
 test "the screen has the whole picture of the line, as far ahead as the window is wide" {
   (columns, rows) = each(smallest_window, (200, 50))
-  var player = Player.in_call(Game.new(0), (columns, rows))
+  var player = Player.in_call(Game.dial_single(0), (columns, rows))
   player.wait(60)
   var frame = tui.Frame.new((columns, scope.rows))
   scope.draw(edit frame, player.app.game)
@@ -26,7 +26,7 @@ test "the screen has the whole picture of the line, as far ahead as the window i
 }
 
 test "the screen shows what's on the wire, and the status for the player's aim" {
-  var player = Player.in_call(Game.new(0), smallest_window)
+  var player = Player.in_call(Game.dial_single(0), smallest_window)
   player.wait(8)
   player.press(up)
   expect player.screen().contains("» Dear »")
@@ -34,7 +34,7 @@ test "the screen shows what's on the wire, and the status for the player's aim" 
 }
 
 test "the letter appears as it arrives, beside the time" {
-  var player = Player.in_call(Game.new(0))
+  var player = Player.in_call(Game.dial_single(0))
   player.wait(20)
   expect player.screen().contains("│ Dearest ▌")
   expect player.screen().contains("8 of {player.app.game.call.near.letter.size} letters  0:02.0")
@@ -42,7 +42,7 @@ test "the letter appears as it arrives, beside the time" {
 
 test "the live panel ends with the newest letters, and is full once they overflow it" {
   size = each(smallest_window, usual_window)
-  var player = Player.in_call(Game.new(each(0..3)), size)
+  var player = Player.in_call(Game.dial_single(each(0..3)), size)
   while player.app.game.phase is :live {
     // A row may break at a space or inside a word, so spaces aren't compared.
     shown = live_panel(player.screen())
@@ -54,7 +54,7 @@ test "the live panel ends with the newest letters, and is full once they overflo
 }
 
 test "the live panel keeps my line breaks, and its cursor follows the last one" {
-  var player = Player.in_call(Game.new(0, "a\nb\nc".char_list()))
+  var player = Player.in_call(Game.dial_single(0, "a\nb\nc".char_list()))
   player.wait(12)
   expect live_panel(player.screen()) == ["a", "b", "▌"]
 }
@@ -62,7 +62,7 @@ test "the live panel keeps my line breaks, and its cursor follows the last one" 
 test "the credit runs down in view, and stands out under 30 seconds" {
   // This is the widest that the header gets.
   week = week_at(:wednesday, 9998).after_dial().after_call(2899, 500)
-  var player = Player.in_call(Game.dial(week), smallest_window)
+  var player = Player.in_call(Game.dial_in_week(week), smallest_window)
   expect player.screen().contains("0:00.0  Credit 0:30.1")
   player.wait(1)
   expect player.screen().contains("0:00.1  Credit 0:30.0")
@@ -75,14 +75,14 @@ test "the credit runs down in view, and stands out under 30 seconds" {
 // Its keys
 
 test "the arrows or WASD aim, and Space or Enter announces" {
-  var player = Player.in_call(Game.new(0))
+  var player = Player.in_call(Game.dial_single(0))
   player.press(each("{up}{up}{up}{down}{right}{right}{left} ", "wwwsdda\r"))
   player.wait(8)
   expect player.app.game.call.far.tone == Tone { pitch: 8, width: :medium }
 }
 
 test "no other key announces the aim" {
-  var player = Player.in_call(Game.new(0))
+  var player = Player.in_call(Game.dial_single(0))
   player.press("{up}{right}{down}{left}wdsa{up}pp\tnrx")
   player.wait(3 * protocol.round_trip_ticks)
   expect player.app.game.aim != tone.meeting_tone and player.app.game.call.ticks == 24
@@ -91,7 +91,7 @@ test "no other key announces the aim" {
 }
 
 test "p holds the call, and nothing can be announced meanwhile" {
-  var player = Player.in_call(Game.new(0))
+  var player = Player.in_call(Game.dial_single(0))
   player.wait(10)
   player.press("p{up}")
   player.wait(10)
@@ -114,7 +114,7 @@ test "Enter dials from the title screen, and ends a hold without announcing the 
 // In a small window
 
 test "a window that's too small puts the call on hold" {
-  var player = Player.in_call(Game.new(0))
+  var player = Player.in_call(Game.dial_single(0))
   player.wait(10)
   player.resize(each((71, 24), (80, 21)))
   player.wait(10)

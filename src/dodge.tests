@@ -100,7 +100,7 @@ test "on the meeting tone, the countdown doesn't matter to a second dodge either
 test "on line 8117, a dodge with 0.6 seconds on the countdown is late, though the tone is clear" {
   first = Tone { pitch: 6, width: :medium }
   second = Tone { pitch: 7, width: :medium }
-  var game = Game.new(8117)
+  var game = Game.dial_single(8117)
   announce_at(edit game, 0s, first)
   wait_until(edit game, 6.7s)
   expect game.call.tones() == (first, first)
@@ -115,7 +115,7 @@ test "on line 8117, a dodge with 0.6 seconds on the countdown is late, though th
 test "on line 0, a second dodge is late because it waits, though the next 0.8 seconds are clear" {
   first = meeting_tone.raised()
   second = first.raised()
-  var game = Game.new(0)
+  var game = Game.dial_single(0)
   announce_at(edit game, 55.2s, first)
   wait_until(edit game, 55.5s)
   ahead = List.filled_by(8, tick => game.noise_in(tick + 1))
@@ -128,7 +128,7 @@ test "on line 0, a second dodge is late because it waits, though the next 0.8 se
 
 test "on line 0, a take-back that's waiting outlasts the countdown on the meeting tone" {
   above = meeting_tone.raised()
-  var game = Game.new(0)
+  var game = Game.dial_single(0)
   announce_at(edit game, 14.3s, above)
   announce_at(edit game, 14.4s, meeting_tone)
   wait_until(edit game, 15.1s)
@@ -139,7 +139,7 @@ test "on line 0, a take-back that's waiting outlasts the countdown on the meetin
 
 test "on line 0, a garbled request is tried again after the countdown on the meeting tone" {
   above = meeting_tone.raised()
-  var game = Game.new(0)
+  var game = Game.dial_single(0)
   announce_at(edit game, 13.7s, above)
   wait_until(edit game, 14s)
   expect game.call.outbound?.is_garbled == true

@@ -18,7 +18,7 @@ pub fn show(edit app: App) {
     if has_room(columns, rows) { full_ending(app.game) } else { short_ending(app.game) }
   })
 
-  if app.game.dialed is none {
+  if app.game.week_at_start is none {
     if is_pressed(:char('r')) { app.game = app.game.redialed() }
     if is_pressed(:char('n')) { app.game = app.game.on_next_line() }
   } else if is_pressed(:char('n')) {
@@ -35,7 +35,7 @@ fn full_ending(game: Game) {
     ui.with_size((columns, rows) => letter_and_remarks(game, columns, rows))
   })
 
-  if game.dialed is none {
+  if game.week_at_start is none {
     key_help([("r", "redial this line"), ("n", "try the next line"), ("q", "quit")])
   } else {
     key_help([("n", "back to the week"), ("q", "quit")])

@@ -13,14 +13,14 @@ with Env = env_with_home(), Fs, Disk, FileInfo, FileControl = FakeDisk.new()
 // What it shows
 
 test "a delivered letter is shown whole, with its time" {
-  var player = Player.in_call(Game.new(each(0..3)), each(usual_window, smallest_window))
+  var player = Player.in_call(Game.dial_single(each(0..3)), each(usual_window, smallest_window))
   play_to_end(edit player.app.game)
   expect panel_words(player.screen()) == Text.from_chars(player.app.game.call.near.letter)
   expect player.screen().contains("Delivered in {report.stopwatch(player.app.game.call.time())}")
 }
 
 test "a hang-up at any moment shows just the text that arrived, and the time" (ticks: u8) {
-  var player = Player.in_call(Game.new(0), smallest_window)
+  var player = Player.in_call(Game.dial_single(0), smallest_window)
   play_ticks(edit player.app.game, 4 * Int(ticks))
   call = player.app.game.call
   player.press("q")
@@ -35,7 +35,7 @@ test "the ending shows Mabel's answer" {
 }
 
 test "after a redial, the ending shows the best time" {
-  var player = Player.in_call(Game.new(0), smallest_window)
+  var player = Player.in_call(Game.dial_single(0), smallest_window)
   play_to_end(edit player.app.game)
   best = report.stopwatch(player.app.game.call.time())
   player.press("rq")
@@ -44,8 +44,10 @@ test "after a redial, the ending shows the best time" {
 
 test "a week's ending has all of the night's letter, the call's time and the credit" {
   night = each(Night.all)
-  var player =
-    Player.in_call(Game.dial(week_with(night, night.letter_size() - 1, 1m)), smallest_window)
+  var player = Player.in_call(
+    Game.dial_in_week(week_with(night, night.letter_size() - 1, 1m)),
+    smallest_window,
+  )
   play_to_end(edit player.app.game)
   expect panel_words(player.screen()) == night.text
   player.resize(each(smallest_window, (40, 8)))
@@ -56,7 +58,7 @@ test "a week's ending has all of the night's letter, the call's time and the cre
 // Its keys
 
 test "q hangs up and shows what arrived, and a second q quits" {
-  var player = Player.in_call(Game.new(0))
+  var player = Player.in_call(Game.dial_single(0))
   player.wait(20)
   player.press(each("q", "pq"))
   expect player.screen().contains("You hung up after 0:02.0")
@@ -69,7 +71,7 @@ test "q hangs up and shows what arrived, and a second q quits" {
 
 test "r dials the same line again, and n dials the next" {
   (key, line) = each(("r", 9999), ("n", 0))
-  var player = Player.in_call(Game.new(9999))
+  var player = Player.in_call(Game.dial_single(9999))
   player.wait(20)
   player.press("q{key}")
   player.wait(3)
@@ -83,7 +85,7 @@ test "an ending shows all of my letter if it just fits, and otherwise its end an
   (is_redial, room) = each((false, 12), (true, 10))
   count = each(room, room + 1)
   lines = List.filled_by(count, index => "{index}".pad_end(66, 'x'))
-  var player = Player.in_call(Game.new(0, lines.join("\n").char_list()), smallest_window)
+  var player = Player.in_call(Game.dial_single(0, lines.join("\n").char_list()), smallest_window)
   play_to_end(edit player.app.game)
   if is_redial {
     player.press("r")
@@ -102,7 +104,7 @@ test "an ending shows all of my letter if it just fits, and otherwise its end an
 test "a last line of 66 letters just fits the smallest ending, and one of 67 needs another column" {
   (width, time) = each((66, "0:20.4"), (67, "0:21.2"))
   letter = "a\n".repeat(11) + "x".repeat(width)
-  var player = Player.in_call(Game.new(0, letter.char_list()), smallest_window)
+  var player = Player.in_call(Game.dial_single(0, letter.char_list()), smallest_window)
   play_to_end(edit player.app.game)
   expect player.shows("Delivered in {time}")
   if width == 67 {
@@ -117,7 +119,8 @@ test "a last line of 66 letters just fits the smallest ending, and one of 67 nee
 
 test "a hang-up just after a line break hides no text without saying so" {
   count = each(10..=14)
-  var player = Player.in_call(Game.new(0, "{"ACK\n".repeat(20)}W.".char_list()), smallest_window)
+  var player =
+    Player.in_call(Game.dial_single(0, "{"ACK\n".repeat(20)}W.".char_list()), smallest_window)
   while player.app.game.call.far.received.size < 4 * count { player.app.game.tick() }
   player.press("q")
   expect (player.screen().count("ACK") == count) != player.shows("To read it all")
@@ -144,8 +147,10 @@ test "the ending of any letter has its time and answer, and hides no text withou
   is_redial: Bool,
 ) {
   letter = fragments.map(fragment => fragment.text).join("") + "W."
-  var player =
-    Player.in_call(Game.new(0, letter.char_list()), (min_columns + spare.0, min_rows + spare.1))
+  var player = Player.in_call(
+    Game.dial_single(0, letter.char_list()),
+    (min_columns + spare.0, min_rows + spare.1),
+  )
   if is_redial {
     play_to_end(edit player.app.game)
     player.app.game = player.app.game.redialed()
@@ -168,7 +173,7 @@ test "the ending of any letter has its time and answer, and hides no text withou
 // In a small window
 
 test "a hang-up in a window that's too small gives the time, and says how to read the text" {
-  var player = Player.in_call(Game.new(0))
+  var player = Player.in_call(Game.dial_single(0))
   player.wait(100)
   player.resize((40, 8))
   player.press("q")
@@ -189,7 +194,7 @@ test "an ending has the time, and either the whole text or the window size that 
   ticks: u8,
   is_redial: Bool,
 ) {
-  var player = Player.in_call(Game.new(line), (columns, rows))
+  var player = Player.in_call(Game.dial_single(line), (columns, rows))
   if is_redial {
     play_to_end(edit player.app.game)
     player.app.game = player.app.game.redialed()

@@ -98,14 +98,14 @@ fn status_at(edit game: Game, time: Duration) -> Text {
 }
 
 test "on line 0, a screech names the move that's still wanted, and not the aim" {
-  var game = Game.new(0)
+  var game = Game.dial_single(0)
   announce_at(edit game, 13.7s, meeting_tone.raised())
   game.aim = each(game.aim, high)
   expect status_at(edit game, 14.6s) == "Screeching for Mabel, and asking for 2000 Hz narrow..."
 }
 
 test "on line 8117, it's a split as soon as Mabel moves, since her answer will come too late" {
-  var game = Game.new(8117)
+  var game = Game.dial_single(8117)
   announce_at(edit game, 0s, Tone { pitch: 6, width: :medium })
   announce_at(edit game, 6.7s, Tone { pitch: 7, width: :medium })
   expect status_at(edit game, 7.1s)
@@ -117,12 +117,12 @@ test "on line 8117, it's a split as soon as Mabel moves, since her answer will c
 }
 
 test "on line 0, a jam on the meeting tone has no countdown" {
-  var game = Game.new(0)
+  var game = Game.dial_single(0)
   expect status_at(edit game, 13s) == "JAMMED! The letter isn't getting through."
 }
 
 test "on line 8117, a jam on a wider tone of the meeting pitch still has one" {
-  var game = Game.new(8117)
+  var game = Game.dial_single(8117)
   announce_at(edit game, 0s, Tone { pitch: 6, width: :medium })
   expect status_at(edit game, 6.5s)
     == "JAMMED! The letter isn't getting through. Back to 1800 Hz in 0.8s."

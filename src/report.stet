@@ -29,7 +29,7 @@ table answer_after(seconds: Int) -> Str {
 
 // The time spent on the letter, which in a week may have taken several calls.
 fn letter_time(game: Game) -> Duration {
-  earlier = if game.dialed is some(week) { week.time_on(week.tonight) } else { 0s }
+  earlier = if game.week_at_start is some(week) { week.time_on(week.tonight) } else { 0s }
   earlier + game.call.time()
 }
 

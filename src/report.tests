@@ -10,7 +10,7 @@ test stopwatch {
 }
 
 test "a delivery is reported with its line, and Mabel's answer suits how the call went" {
-  var game = Game.new(2)
+  var game = Game.dial_single(2)
   play_to_end(edit game)
   expect outcome(game) == "Delivered in 2:25.2: all 570 letters, on line 2."
   expect answer(game).starts_with("Lovely, Walter.")
@@ -21,7 +21,7 @@ test "a delivery is reported with its line, and Mabel's answer suits how the cal
 }
 
 test "only a faster delivery beats the best time" {
-  var slow = Game.new(0)
+  var slow = Game.dial_single(0)
   play_to_end(edit slow)
   best = stopwatch(slow.call.time())
   expect comparison(slow) is none
@@ -56,7 +56,7 @@ test "Mabel's answer changes at 40, 60, 90 and 120 seconds" {
 }
 
 test "a call that's cut off says so" {
-  var game = Game.dial(week_with(:monday, 0, 7s))
+  var game = Game.dial_in_week(week_with(:monday, 0, 7s))
   play_to_end(edit game)
   expect outcome(game) == "You were cut off after 0:02.0, with 8 of 575 letters delivered."
   expect answer(game) == "Walter? Walter, are you there?"
@@ -66,7 +66,7 @@ test "in a week, the outcome gives the call's time, and Mabel's answer goes by t
   (earlier, expected) = each((58.7s, "You still have the finest"), (58.8s, "I heard every word."))
 
   // Monday took 45 seconds off the card, and Tuesday's first dial took 5.
-  var game = Game.dial(week_with(:tuesday, 565, 7m - 50s - earlier))
+  var game = Game.dial_in_week(week_with(:tuesday, 565, 7m - 50s - earlier))
   play_to_end(edit game)
   expect outcome(game) == "Delivered in 0:01.2: all 566 letters, on line 1."
   expect answer(game).starts_with(expected)
@@ -74,7 +74,7 @@ test "in a week, the outcome gives the call's time, and Mabel's answer goes by t
 
 test "a delivered letter of one is 1 letter" {
   (letter, count) = each(("x", "1 letter"), ("xo", "all 2 letters"))
-  var game = Game.new(0, letter.char_list())
+  var game = Game.dial_single(0, letter.char_list())
   play_to_end(edit game)
   expect outcome(game) == "Delivered in 0:01.2: {count}, on line 0."
 }

@@ -13,24 +13,24 @@ fn picture(game: Game, columns: Size = 80) -> List<List<Char>> {
 fn row_text(game: Game, pitch: Pitch) -> Text { Text.from_chars(picture(game)[row_of(pitch)]) }
 
 test "both modems start side by side on the meeting pitch" {
-  expect row_text(Game.new(0), 6).starts_with(" 1800♥ Mabel you    │ ─ ─ ─")
+  expect row_text(Game.dial_single(0), 6).starts_with(" 1800♥ Mabel you    │ ─ ─ ─")
 }
 
 test "pitch runs upward" {
-  lines = picture(Game.new(0)).map(cells => Text.from_chars(cells))
+  lines = picture(Game.dial_single(0)).map(cells => Text.from_chars(cells))
   expect lines[1].starts_with(" 3000") and lines[13].starts_with("  600")
 }
 
 test "each kind of noise has its own color" {
   var frame = Frame.new((250, rows))
-  draw(edit frame, Game.new(0))
+  draw(edit frame, Game.dial_single(0))
   (glyph, color) = each(("░", 39), ("▒", 214), ("▓", 196))
   runs = frame.runs().join([]).filter(run => run.text.contains(glyph))
   expect not runs.is_empty() and runs.all(run => run.style.color == :numbered(u8(color)))
 }
 
 test "the aim, Mabel and the player each move in turn" {
-  var game = Game.new(0)
+  var game = Game.dial_single(0)
   game.aim = Tone { pitch: 9, width: :narrow }
   expect row_text(game, 9).starts_with(" 2400            aim│       ┊ • •")
   game.announce()
@@ -52,7 +52,7 @@ test "a signal is garbled just when the picture showed noise about to reach its 
   line: LineNumber,
   aim: Tone,
 ) {
-  var game = Game.new(line)
+  var game = Game.dial_single(line)
   for tick in 0..150 {
     game.aim = aim
     if tick == 10 { game.announce() }
@@ -76,7 +76,7 @@ type Columns = Int where 72 <= it <= 250
 data Scene { line: LineNumber, moves: List<(Lull, Tone)>, lull: Lull, aim: Tone, columns: Columns }
 
 fn Scene.game(self) -> Game {
-  var game = Game.new(@line)
+  var game = Game.dial_single(@line)
   for (lull, tone) in @moves {
     play_ticks(edit game, lull)
     game.aim = tone
@@ -135,7 +135,7 @@ test "no dot hides noise that would jam one of the player's tones" (scene: Scene
 }
 
 test "the aim's path doesn't hide the hum that's about to jam a wider tone" {
-  var game = Game.new(0)
+  var game = Game.dial_single(0)
   game.aim = Tone { pitch: 6, width: :medium }
   game.announce()
   play_ticks(edit game, 8)
@@ -145,7 +145,7 @@ test "the aim's path doesn't hide the hum that's about to jam a wider tone" {
 
 test "on line 9617, the path doesn't hide the hum that garbles a piece on the tone just left" {
   left = Tone { pitch: 7, width: :medium }
-  var game = Game.new(9617)
+  var game = Game.dial_single(9617)
   announce_at(edit game, 1s, left)
   game.aim = left.raised()
   wait_until(edit game, 5.9s)
@@ -208,7 +208,7 @@ fn tagged(game: Game, column: Int) -> List<Int> {
 test "a tag is as tall as its tone" {
   (width, pitches) =
     each((tone.Width.narrow, List.filled(1, 9)), (:medium, [8, 9, 10]), (:wide, [7, 8, 9, 10, 11]))
-  var game = Game.new(0)
+  var game = Game.dial_single(0)
   game.aim = Tone { pitch: 9, width }
   expect tagged(game, aim_column) == pitches and tagged(game, far_column) == [6]
   game.announce()
@@ -219,7 +219,7 @@ test "a tag is as tall as its tone" {
 }
 
 test "the dotted line is the last tick that a dodge announced now needs to be clear" {
-  cells = picture(Game.new(0))
+  cells = picture(Game.dial_single(0))
   expect cells[0][now_column + 8] == '┌' and cells[row_of(0)][now_column + 8] == '┊'
 }
 
@@ -237,7 +237,7 @@ fn aim_color(game: Game) -> tui.Color? {
 }
 
 test "the aim turns red if the move would land in noise" {
-  var game = Game.new(1)
+  var game = Game.dial_single(1)
   play_ticks(edit game, 50)
   game.aim = Tone { pitch: 10, width: :narrow }
   expect aim_color(game) == alarm.color
@@ -267,7 +267,7 @@ const late_caption = "too late to announce"
 
 test "on line 0, the marker moves out to the crackle that would spoil a second dodge" {
   first = meeting_tone.raised()
-  var game = Game.new(0)
+  var game = Game.dial_single(0)
   announce_at(edit game, 55.2s, first)
   wait_until(edit game, 55.5s)
   expect marker(game) == 8
@@ -281,7 +281,7 @@ test "on line 0, the marker moves out to the crackle that would spoil a second d
 }
 
 test "on line 8117, the marker warns from when the countdown is too short until Mabel is due back" {
-  var game = Game.new(8117)
+  var game = Game.dial_single(8117)
   announce_at(edit game, 0s, Tone { pitch: 6, width: :medium })
   wait_until(edit game, 6.5s)
   expect caption(game) == usual_caption
@@ -298,7 +298,7 @@ test "on line 8117, the marker warns from when the countdown is too short until 
 }
 
 test "on line 0, the marker gives no warning while a take-back waits on the meeting tone" {
-  var game = Game.new(0)
+  var game = Game.dial_single(0)
   announce_at(edit game, 14.3s, meeting_tone.raised())
   expect caption(game) == usual_caption
   announce_at(edit game, 14.4s, meeting_tone)
@@ -312,7 +312,7 @@ type Moves = List<(Lull, Tone)> where it.size <= 6
 
 // The game after every tick and announcement, with the player always aiming at their next move.
 fn moments(line: LineNumber, moves: Moves) -> List<Game> {
-  var game = Game.new(line), seen = List<Game>()
+  var game = Game.dial_single(line), seen = List<Game>()
   play_ticks(edit game, bands.opening_ticks)
   for (lull, tone) in moves {
     game.aim = tone
@@ -384,7 +384,7 @@ test "the marker stands out by the wait, unless the aim is the move that's outst
   ticks = each(0..8)
   (aim, expected) =
     each((announced, 8), (meeting_tone, 16 - ticks), (announced.raised(), 16 - ticks))
-  var game = Game.new(0)
+  var game = Game.dial_single(0)
   announce_at(edit game, 1s, announced)
   wait_until(edit game, 1s + 100ms * ticks)
   game.aim = aim
@@ -393,7 +393,7 @@ test "the marker stands out by the wait, unless the aim is the move that's outst
 }
 
 test "on line 0, the aim's tag looks past the marker when that has moved out" {
-  var game = Game.new(0)
+  var game = Game.dial_single(0)
   announce_at(edit game, 55.2s, meeting_tone.raised().raised())
   wait_until(edit game, 55.5s)
   game.aim = meeting_tone.raised()
@@ -402,7 +402,7 @@ test "on line 0, the aim's tag looks past the marker when that has moved out" {
 
 test "the marker and its caption turn red with the warning" {
   (time, style) = each((6.5s, faint), (6.6s, alarm))
-  var game = Game.new(8117), frame = Frame.new((72, rows))
+  var game = Game.dial_single(8117), frame = Frame.new((72, rows))
   announce_at(edit game, 0s, Tone { pitch: 6, width: :medium })
   wait_until(edit game, time)
   draw(edit frame, game)
@@ -431,7 +431,7 @@ test "no dot hides noise that would jam a signal on a tone that the player has l
 }
 
 test "the aunt is named from when she scrolls into the picture until she hangs up" {
-  var game = Game.dial(week_at(:tuesday))
+  var game = Game.dial_in_week(week_at(:tuesday))
   for tick in 0..260 {
     captions = Text.from_chars(picture(game, 72)[0])
     expect captions.contains("AUNT AHEAD") == (149 <= tick < 200)
@@ -445,7 +445,7 @@ test "in a week, the picture has the noise that strikes, and the marker's whole 
   line: LineNumber,
   aim: Tone,
 ) {
-  var game = Game.dial(week_at(night, line))
+  var game = Game.dial_in_week(week_at(night, line))
   announce_at(edit game, 1s, aim)
   var call = copy game.call
   for _ in 0..5 {

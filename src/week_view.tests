@@ -46,14 +46,16 @@ test "the week's screen says how often the aunt will pick up, and fits" {
     (:thursday, "will pick up every 15 seconds"),
     (:friday, "will pick up every 10 seconds"),
   )
-  var player = Player.in_call(Game.dial(week_at(night)), smallest_window)
+  var player = Player.in_call(Game.dial_in_week(week_at(night)), smallest_window)
   player.press("qn")
   expect player.shows("The aunt {words} tonight.") and not player.shows("…")
 }
 
 test "a letter that took calls of 25.0 and 34.9 seconds is answered for 59.9, and Tuesday follows" {
-  var player =
-    Player.in_call(Game.dial(Week.new(0).after_dial().after_call(250, 335)), smallest_window)
+  var player = Player.in_call(
+    Game.dial_in_week(Week.new(0).after_dial().after_call(250, 335)),
+    smallest_window,
+  )
   player.wait(1)
   player.press("{right} ")
   play_to_end(edit player.app.game)
@@ -80,7 +82,7 @@ test "a finished week gives its result and Mabel's last word, and Space sets up 
       "Best week: 0:00.0",
     ),
   )
-  var player = Player.in_call(Game.dial(week), smallest_window)
+  var player = Player.in_call(Game.dial_in_week(week), smallest_window)
   player.wait(30)
   expect player.shows("LOW CREDIT 0:00.0 {ending}")
   player.press("n")
