@@ -1,71 +1,94 @@
-// Where the player is, how they get from one of a week's calls to the next, and when it's saved.
+// Where the player is, how they get from one screen to the next, and when the week is saved.
+import ./bands { LineNumber }
 import ./game { Flow, Game }
+import ./own_letter { Letter }
 import ./save
 import ./week { Week }
+
+// The single call that the title screen offers, and why `w` couldn't open the week, if it has
+// tried.
+pub data Title { line: LineNumber, own_letter: Letter?, unopened: save.Problem? = none }
+
+// `call` shows the latest call, or its ending once it's over.
+pub type Screen = title(Title) | week(Week) | call
 
 pub data Unsaved { week: Week, problem: save.Problem }
 
 pub type App {
-  // The latest call. It's undialed while the title screen shows.
-  pub game: Game,
-  // The week, while its screen shows in place of the call's.
-  pub readonly between_calls: Week? = none,
-  // Why the saved week couldn't be opened.
-  pub readonly unopened: save.Problem? = none,
+  pub readonly screen: Screen,
+  // This outlasts its screen, since it's printed when the program ends.
+  pub latest_call: Game? = none,
   // The latest save, if it failed.
   pub readonly unsaved: Unsaved? = none,
 }
 
-pub fn App.new(take game: Game) -> App { App { game } }
+pub fn App.new(line: LineNumber, take own_letter: Letter?) -> App {
+  App { screen: :title(Title { line, own_letter }) }
+}
 
-pub fn App.open_week(edit self) {
+// The latest call, for code that only runs once there is one.
+pub fn App.game(self) -> edit Game { @latest_call else panic("no call has been dialed") }
+
+pub fn App.dial_single(edit self, title: Title) {
+  claim @latest_call is some(game) and game.own_letter == title.own_letter
+
+  @start_call(Game.dial_single(title.line, title.own_letter))
+}
+
+pub fn App.dial_in_week(edit self, week: Week) {
+  @start_call(Game.dial_in_week(week))
+  @save_call()
+}
+
+pub fn App.open_week(edit self, title: Title) {
   // A save is never replaced here, whether or not it can be read.
   claim before save.write(_) { save.read returned none }
 
   saved = save.open() catch problem {
-    @unopened = problem
+    @screen = :title(Title { ..title, unopened: problem })
     return
   }
 
-  if saved is none { @set_up(Week.new(@game.line)) } else { @between_calls = saved }
+  if saved is some(week) { @screen = :week(week) } else { @set_up_week(Week.new(title.line)) }
 }
 
-// Dials the week's next call, or sets up a new week if this one is over.
-pub fn App.go_on(edit self) {
-  week = @between_calls.take() else return
-  if week.standing() is not :open { return @set_up(week.next()) }
-  @game = Game.dial_in_week(week)
-  @save_call()
+pub fn App.set_up_week(edit self, week: Week) {
+  @screen = :week(week)
+  @save_week(week)
 }
 
 pub fn App.tick(edit self, flow: Flow) {
-  if @game.phase is not :live { return }
-  @game.tick(flow)
-  if not @game.is_in_progress() { @save_call() }
+  if @game().phase is not :live { return }
+  @game().tick(flow)
+  if not @game().is_in_progress() { @save_call() }
 }
 
 pub fn App.hang_up(edit self) {
-  if not @game.is_in_progress() { return }
-  @game.hang_up()
+  if not @is_in_a_call() { return }
+  @game().hang_up()
   @save_call()
 }
 
-pub fn App.back_to_week(edit self) { @between_calls = @game.week() }
+pub fn App.back_to_week(edit self) {
+  if @game().week() is some(week) { @screen = :week(week) }
+}
 
 // Ends any call as the program stops, or else tries a failed save again.
 pub fn App.leave(edit self) {
-  if @game.is_in_progress() { return @hang_up() }
+  if @is_in_a_call() { return @hang_up() }
   if @unsaved is some(unsaved) { @save_week(unsaved.week) }
 }
 
-fn App.set_up(edit self, week: Week) {
-  @between_calls = week
-  @save_week(week)
+pub fn App.is_in_a_call(self) -> Bool { @latest_call is some(game) and game.is_in_progress() }
+
+fn App.start_call(edit self, take game: Game) {
+  @latest_call = game
+  @screen = :call
 }
 
 // A single call saves nothing.
 fn App.save_call(edit self) {
-  if @game.week() is some(week) { @save_week(week) }
+  if @game().week() is some(week) { @save_week(week) }
 }
 
 fn App.save_week(edit self, week: Week) {

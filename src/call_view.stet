@@ -15,7 +15,7 @@ pub fn show(edit app: App) {
   ui.with_size((columns, rows) => {
     if has_room(columns, rows) {
       handle_events(edit app)
-      draw(app.game)
+      draw(app.game())
     } else {
       too_small(edit app)
     }
@@ -25,20 +25,20 @@ pub fn show(edit app: App) {
 // The player can't dodge noise that isn't on the screen, so the call goes on hold.
 fn too_small(edit app: App) {
   ui.text("The call is on hold until the window is at least {min_columns} by {min_rows}.")
-  if app.game.phase is :live and ui.every("hold", tick_length) { app.game.pause() }
+  if app.game().phase is :live and ui.every("hold", tick_length) { app.game().pause() }
   if is_pressed(:char('q')) { app.hang_up() }
 }
 
 fn handle_events(edit app: App) {
-  if app.game.phase is :paused {
+  if app.game().phase is :paused {
     // The keys come first, since they have to be listened for in the frame that outlasts a stall.
     if is_any_pressed([:char('p'), :char(' '), :enter]) and output.flow() is not :stalled {
-      app.game.resume()
+      app.game().resume()
     }
   } else {
     if ui.every("tick", tick_length) { app.tick(output.flow()) }
-    if is_pressed(:char('p')) { app.game.pause() }
-    steer(edit app.game)
+    if is_pressed(:char('p')) { app.game().pause() }
+    steer(edit app.game())
   }
 
   if is_pressed(:char('q')) { app.hang_up() }

@@ -21,7 +21,7 @@ test "the screen has the whole picture of the line, as far ahead as the window i
   var player = Player.in_call(Game.dial_single(0), (columns, rows))
   player.wait(60)
   var frame = tui.Frame.new((columns, scope.rows))
-  scope.draw(edit frame, player.app.game)
+  scope.draw(edit frame, player.app.game())
   expect player.screen().lines()[1..1 + scope.rows] == frame.text().lines()
 }
 
@@ -37,19 +37,19 @@ test "the letter appears as it arrives, beside the time" {
   var player = Player.in_call(Game.dial_single(0))
   player.wait(20)
   expect player.screen().contains("│ Dearest ▌")
-  expect player.screen().contains("8 of {player.app.game.call.near.letter.size} letters  0:02.0")
+  expect player.screen().contains("8 of {player.app.game().call.near.letter.size} letters  0:02.0")
 }
 
 test "the live panel ends with the newest letters, and is full once they overflow it" {
   size = each(smallest_window, usual_window)
   var player = Player.in_call(Game.dial_single(each(0..3)), size)
-  while player.app.game.phase is :live {
+  while player.app.game().phase is :live {
     // A row may break at a space or inside a word, so spaces aren't compared.
     shown = live_panel(player.screen())
-    text = "{player.app.game.received_text()}▌".replace(" ", "")
+    text = "{player.app.game().received_text()}▌".replace(" ", "")
     expect shown.join("").ends_with("▌") and text.ends_with(shown.join(""))
     expect shown.join("") == text or shown.all(row => not row.is_empty())
-    play_ticks(edit player.app.game, 40)
+    play_ticks(edit player.app.game(), 40)
   }
 }
 
@@ -78,16 +78,16 @@ test "the arrows or WASD aim, and Space or Enter announces" {
   var player = Player.in_call(Game.dial_single(0))
   player.press(each("{up}{up}{up}{down}{right}{right}{left} ", "wwwsdda\r"))
   player.wait(8)
-  expect player.app.game.call.far.tone == Tone { pitch: 8, width: :medium }
+  expect player.app.game().call.far.tone == Tone { pitch: 8, width: :medium }
 }
 
 test "no other key announces the aim" {
   var player = Player.in_call(Game.dial_single(0))
   player.press("{up}{right}{down}{left}wdsa{up}pp\tnrx")
   player.wait(3 * protocol.round_trip_ticks)
-  expect player.app.game.aim != tone.meeting_tone and player.app.game.call.ticks == 24
-  expect player.app.game.call.near.wanted is none
-    and player.app.game.call.far.tone == tone.meeting_tone
+  expect player.app.game().aim != tone.meeting_tone and player.app.game().call.ticks == 24
+  expect player.app.game().call.near.wanted is none
+    and player.app.game().call.far.tone == tone.meeting_tone
 }
 
 test "p holds the call, and nothing can be announced meanwhile" {
@@ -95,10 +95,10 @@ test "p holds the call, and nothing can be announced meanwhile" {
   player.wait(10)
   player.press("p{up}")
   player.wait(10)
-  expect player.screen().contains("ON HOLD") and player.app.game.call.ticks == 10
+  expect player.screen().contains("ON HOLD") and player.app.game().call.ticks == 10
   player.press(each("p", " "))
   player.wait(10)
-  expect player.app.game.call.ticks == 20 and player.app.game.call.far.tone == tone.meeting_tone
+  expect player.app.game().call.ticks == 20 and player.app.game().call.far.tone == tone.meeting_tone
 }
 
 test "Enter dials from the title screen, and ends a hold without announcing the aim" {
@@ -121,7 +121,7 @@ test "a window that's too small puts the call on hold" {
   expect player.screen().contains("at least 72 by 22")
   player.resize(usual_window)
   player.wait(10)
-  expect player.screen().contains("ON HOLD") and player.app.game.call.ticks == 10
+  expect player.screen().contains("ON HOLD") and player.app.game().call.ticks == 10
 }
 
 test "a dial in a window that's too small costs its fee, and is on hold from the start" {

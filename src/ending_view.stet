@@ -15,12 +15,12 @@ const border = 1  // ui.panel's is always this thick.
 // No key that's used to steer does anything here, since the call may end in the middle of a dodge.
 pub fn show(edit app: App) {
   ui.with_size((columns, rows) => {
-    if has_room(columns, rows) { full_ending(app.game) } else { short_ending(app.game) }
+    if has_room(columns, rows) { full_ending(app.game()) } else { short_ending(app.game()) }
   })
 
-  if app.game.week_at_start is none {
-    if is_pressed(:char('r')) { app.game = app.game.redialed() }
-    if is_pressed(:char('n')) { app.game = app.game.on_next_line() }
+  if app.game().week_at_start is none {
+    if is_pressed(:char('r')) { app.game() = app.game().redialed() }
+    if is_pressed(:char('n')) { app.game() = app.game().on_next_line() }
   } else if is_pressed(:char('n')) {
     app.back_to_week()
   }

@@ -8,7 +8,7 @@ import ./own_letter { Letter }
 import ./tone { Tone, meeting_tone }
 import ./week { Week }
 
-pub type Phase = undialed | live | paused | delivered | hung_up | cut_off
+pub type Phase = live | paused | delivered | hung_up | cut_off
 
 // Whether the player's terminal has taken all that was drawn.
 pub type Flow = caught_up | behind | stalled
@@ -55,15 +55,6 @@ pub fn Game.dial_single(line: LineNumber, take letter: Letter? = none) -> Game {
   claim if old letter is none { result.call.near.letter == letter_for(line) }
 
   Game { line, call: Call.new(letter else letter_for(line)), own_letter: letter }
-}
-
-// The first call waits for the player to read the instructions.
-pub fn Game.undialed(line: LineNumber, letter: Letter? = none) -> Game {
-  claim result.own_letter == letter
-
-  var game = Game.dial_single(line, letter)
-  game.phase = :undialed
-  game
 }
 
 // Pays for the week's next call, and starts it.
@@ -161,10 +152,11 @@ pub fn Game.pause(edit self) {
   if @phase is :live { @phase = :paused }
 }
 
+// Takes the call off hold.
 pub fn Game.resume(edit self) {
   claim @call == old @call and @week_at_start == old @week_at_start
 
-  if @phase is :undialed | :paused { @phase = :live }
+  if @phase is :paused { @phase = :live }
 }
 
 pub fn Game.is_in_progress(self) -> Bool { @phase is :live | :paused }

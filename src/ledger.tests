@@ -46,20 +46,21 @@ test "through any calls, quits and kills, the week agrees with a ledger" (
     }
 
     player.press(" ")
-    expect player.app.game.line == ledger.line and player.app.game.received_text() == ledger.text
+    expect player.app.game().line == ledger.line
+      and player.app.game().received_text() == ledger.text
     ledger.dials += 1
     ledger.line = if ledger.line == 9999 { 0 } else { ledger.line + 1 }
 
-    announce_at(edit player.app.game, 0s, attempt.tone)
+    announce_at(edit player.app.game(), 0s, attempt.tone)
     var ticks = 0
-    while player.app.game.phase is :live and ticks != attempt.ticks {
+    while player.app.game().phase is :live and ticks != attempt.ticks {
       player.app.tick(:caught_up)
       ticks += 1
     }
 
-    (text, letter) = (player.app.game.received_text(), Night.all[ledger.night].text)
+    (text, letter) = (player.app.game().received_text(), Night.all[ledger.night].text)
     expect letter.starts_with(text) and text.starts_with(ledger.text)
-    is_lost = attempt.exit is :kill and player.app.game.phase is :live
+    is_lost = attempt.exit is :kill and player.app.game().phase is :live
     if not is_lost {
       ledger.times[ledger.night] += 100ms * ticks
       ledger.text = if text == letter { "" } else { text }
@@ -67,7 +68,7 @@ test "through any calls, quits and kills, the week agrees with a ledger" (
     }
 
     match attempt.exit {
-      :back_to_week => player.press(if player.app.game.phase is :live { "qn" } else { "n" })
+      :back_to_week => player.press(if player.app.game().phase is :live { "qn" } else { "n" })
       :quit_at_ending => player.press("qq")
       :ctrl_c => player.app.leave()
       :kill => {}

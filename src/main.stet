@@ -10,7 +10,6 @@ import terminal
 import extra/term_ui as ui
 import ./app { App }
 import ./bands { LineNumber, line_count }
-import ./game { Game }
 import ./output
 import ./own_letter { Letter }
 import ./report
@@ -57,11 +56,12 @@ fn main() -> u8 {
   claim own_letter.read.calls.size <= 1
   claim before own_letter.read(_) { run_on_screen never called }
   claim before run_on_screen(opened) {
-    if opened.game.own_letter is some(sent) {
-      any own_letter.read(_) returned letter { letter == sent }
-    } else {
-      own_letter.read never called
-    }
+    opened.screen is :title(title)
+      and if title.own_letter is some(sent) {
+        any own_letter.read(_) returned letter { letter == sent }
+      } else {
+        own_letter.read never called
+      }
   }
 
   // Nothing but saving the week changes a file, though opening it makes and locks its folder.
@@ -80,15 +80,15 @@ fn main() -> u8 {
     return io.report(1, "stay-on-the-line: keys must come from the terminal, not a pipe or a file")
   }
 
-  var app = App.new(Game.undialed(options.line else Random.below(line_count), letter))
+  var app = App.new(options.line else Random.below(line_count), letter)
   ending = run_on_screen(edit app) catch e {
     return io.report(1, "stay-on-the-line: can't use the terminal: {e}")
   }
 
   // The full screen has gone, so this leaves the call where it can still be read.
-  if app.game.phase is not :undialed {
-    Console.print(app.game.received_text())
-    Console.print(report.outcome(app.game))
+  if app.latest_call is some(game) {
+    Console.print(game.received_text())
+    Console.print(report.outcome(game))
   }
 
   if app.unsaved is some(unsaved) {

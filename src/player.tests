@@ -1,6 +1,6 @@
 // A player for the screens' tests. A Session runs the view with no terminal.
 import extra/term_ui as ui
-import ./app { App }
+import ./app { App, app_showing }
 import ./bands { LineNumber }
 import ./game { Game }
 import ./own_letter { Letter }
@@ -31,11 +31,11 @@ pub fn Player.at_title(
   window: Window = usual_window,
   letter: Letter? = none,
 ) -> Player {
-  Player.new(App.new(Game.undialed(line, letter)), window)
+  Player.new(App.new(line, letter), window)
 }
 
 pub fn Player.in_call(take game: Game, window: Window = usual_window) -> Player {
-  Player.new(App.new(game), window)
+  Player.new(app_showing(game), window)
 }
 
 pub fn Player.screen(edit self) -> Text {

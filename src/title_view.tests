@@ -12,7 +12,7 @@ test "the instructions fit, and the clock doesn't start until Space is pressed" 
   expect player.screen().contains("Space dial line 7") and not player.screen().contains("…")
   player.press(" ")
   player.wait(10)
-  expect player.app.game.call.ticks == 10 and not player.screen().contains("…")
+  expect player.app.game().call.ticks == 10 and not player.screen().contains("…")
 }
 
 test "the legend says which tones each kind of noise jams, before and during a call" {
@@ -41,7 +41,7 @@ test "w names a save that's cut in half and leaves it alone, and a single call s
 
   player.press(" ")
   player.wait(210)
-  expect player.app.game.received_text().starts_with("My own Mabel")
+  expect player.app.game().received_text().starts_with("My own Mabel")
   expect not player.shows("Credit") and not player.shows("AUNT")
   player.press("qq")
   player.app.leave()

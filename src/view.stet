@@ -14,10 +14,10 @@ pub fn show(edit app: App) {
     ui.overlay(:bottom_right, () => ui.label("NOT SAVED", style: alarm_tag))
   }
 
-  if app.between_calls is some(week) { return week_view.show(edit app, week) }
-  match app.game.phase {
-    :undialed => title_view.show(edit app)
-    :live | :paused => call_view.show(edit app)
-    :delivered | :hung_up | :cut_off => ending_view.show(edit app)
+  match app.screen {
+    :title(title) => title_view.show(edit app, title)
+    :week(week) => week_view.show(edit app, week)
+    :call if app.is_in_a_call() => call_view.show(edit app)
+    :call => ending_view.show(edit app)
   }
 }

@@ -29,8 +29,9 @@ test "every screen can be drawn at any size, whatever is pressed" (
     events = player.session.active_events()
     player.session.send_event(events[choice % events.size])
     player.wait(2)
-    expect player.app.game.call.near.letter.first_items(player.app.game.call.far.received.size)
-      == player.app.game.call.far.received
+    if player.app.latest_call?.call is some(call) {
+      expect call.near.letter.first_items(call.far.received.size) == call.far.received
+    }
   }
 }
 
@@ -58,7 +59,7 @@ test "with Caps Lock on, I can steer, pause, hang up, redial and open the week" 
   var player = Player.at_title(0)
   player.press(" WWDD ")
   player.wait(12)
-  call = player.app.game.call
+  call = player.app.game().call
   expect call.near.tone == Tone { pitch: 8, width: :wide } and call.far.tone == call.near.tone
   expect player.shows("20 of 575 letters 0:01.2") and player.shows("2200 Hz wide")
   for (keys, words) in [

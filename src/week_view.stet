@@ -21,9 +21,13 @@ pub fn show(edit app: App, week: Week) {
     })
   }
 
-  action = if week.standing() is :open { "dial" } else { "set up a new week" }
+  is_open = week.standing() is :open
+  action = if is_open { "dial" } else { "set up a new week" }
   key_help([("Space", action), ("q", "quit")])
-  if is_any_pressed([:char(' '), :enter]) { app.go_on() }
+  if is_any_pressed([:char(' '), :enter]) {
+    if is_open { app.dial_in_week(week) } else { app.set_up_week(week.next()) }
+  }
+
   if is_pressed(:char('q')) { ui.quit() }
 }
 

@@ -58,7 +58,7 @@ test "a letter that took calls of 25.0 and 34.9 seconds is answered for 59.9, an
   )
   player.wait(1)
   player.press("{right} ")
-  play_to_end(edit player.app.game)
+  play_to_end(edit player.app.game())
   expect player.shows("Delivered in 0:34.9")
   expect player.shows("You still have the finest handshake in the county. Yes. ACK. Yes.")
   player.press("n")
@@ -105,7 +105,7 @@ test "a new week, a dial and each way that a call ends are saved at once" {
   player.resize((columns, 24))
   player.press(keys)
   player.wait(2)
-  expect not player.app.game.is_in_progress() and save.read() == player.app.game.week()
+  expect not player.app.game().is_in_progress() and save.read() == player.app.game().week()
   player.press("n ")
-  expect save.read() == player.app.game.week().map(week => week.next())
+  expect save.read() == player.app.game().week().map(week => week.next())
 }
