@@ -1,6 +1,7 @@
 // Where the player is, how they get from one screen to the next, and when the week is saved.
 import ./bands { LineNumber }
-import ./game { Flow, Game }
+import ./game { Game }
+import ./output { Flow }
 import ./own_letter { Letter }
 import ./save
 import ./week { Week }
@@ -57,9 +58,33 @@ pub fn App.set_up_week(edit self, week: Week) {
   @save_week(week)
 }
 
+// The call's clock waits for the terminal.
 pub fn App.tick(edit self, flow: Flow) {
+  require @latest_call is not none
+  spec before = old @game()
+  claim @latest_call is not none and @game().week_at_start == before.week_at_start
+  claim @game().call.announced == before.call.announced
+
+  // A tick that the player can't see costs no credit, and no letter.
+  claim if flow is not :caught_up {
+    @game().call == before.call and @game().week() == before.week()
+  }
+
+  // A live call moves on if the terminal has caught up, and goes on hold just if it has stalled.
+  claim if before.phase is :live {
+    (@game().phase is :paused) == (flow is :stalled)
+      and if flow is :caught_up { @game().call.ticks == before.call.ticks + 1 }
+  } else {
+    @game() == before
+  }
+
   if @game().phase is not :live { return }
-  @game().tick(flow)
+  match flow {
+    :caught_up => @game().tick()
+    :behind => {}
+    :stalled => @game().pause()
+  }
+
   if not @game().is_in_progress() { @save_call() }
 }
 

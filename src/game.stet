@@ -10,9 +10,6 @@ import ./week { Week }
 
 pub type Phase = live | paused | delivered | hung_up | cut_off
 
-// Whether the player's terminal has taken all that was drawn.
-pub type Flow = caught_up | behind | stalled
-
 pub type Game {
   pub readonly line: LineNumber,
   pub readonly call: Call,
@@ -118,7 +115,7 @@ pub fn Game.announce(edit self) {
   if @phase is :live { @call.ask_for(@aim) }
 }
 
-pub fn Game.tick(edit self, flow: Flow = :caught_up) {
+pub fn Game.tick(edit self) {
   // The call stands still unless it's live.
   claim if old @phase is not :live { @call == old @call and @phase == old @phase }
 
@@ -126,17 +123,13 @@ pub fn Game.tick(edit self, flow: Flow = :caught_up) {
   claim @call.announced == old @call.announced
 
   // A live call's clock moves on by one tick, and the call stays part of the same week.
-  claim if old @phase is :live and flow is :caught_up { @call.ticks == old @call.ticks + 1 }
+  claim if old @phase is :live { @call.ticks == old @call.ticks + 1 }
   claim @week_at_start == old @week_at_start
 
-  // A tick that the player can't see costs no credit, and no letter.
-  claim if flow is not :caught_up { @call == old @call and @week() == old @week() }
+  // A tick never puts the call on hold.
+  claim if old @phase is :live { @phase is not :paused }
 
-  // It puts a live call on hold just when the terminal has stalled.
-  claim if old @phase is :live { (@phase is :paused) == (flow is :stalled) }
-
-  if flow is :stalled { @pause() }
-  if @phase is not :live or flow is :behind { return }
+  if @phase is not :live { return }
   @call.tick(@noise_in(1))
   if @call.is_delivered() {
     @phase = :delivered

@@ -3,8 +3,10 @@
 import screen_io { ScreenIo }
 import tasks
 import terminal { Screen }
-import ./game { Flow }
 import ./protocol { tick_length }
+
+// Whether the player's terminal has taken all that was drawn.
+pub type Flow = caught_up | behind | stalled
 
 // The terminal has stalled if it refuses two offers of output in a row, and has taken none for
 // `stall_time`. So after a pause, when nothing was written, a stall shows almost at once.
