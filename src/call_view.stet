@@ -31,10 +31,10 @@ fn too_small(edit app: App) {
 
 fn handle_events(edit app: App) {
   if app.game().phase is :paused {
-    // The keys come first, since they have to be listened for in the frame that outlasts a stall.
-    if is_any_pressed([:char('p'), :char(' '), :enter]) and output.flow() is not :stalled {
-      app.game().resume()
-    }
+    // Ask about these keys even in a stall. A frame hears only the keys that it has asked about,
+    // and one that's drawn during a stall is still up when the stall ends.
+    wants_to_go_on = is_any_pressed([:char('p'), :char(' '), :enter])
+    if wants_to_go_on and output.flow() is not :stalled { app.game().resume() }
   } else {
     if ui.every("tick", tick_length) { app.tick(output.flow()) }
     if is_pressed(:char('p')) { app.game().pause() }

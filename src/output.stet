@@ -63,6 +63,9 @@ fn offer(bytes: [u8]) -> Bool {
 
 fn wait_out_stall() {
   Outbox.mark_stalled()
+
+  // Emptying the backlog ends the stall. So probe with one byte, and keep the rest back until
+  // `settling_time` is over.
   while tasks.may_wait() and not offer(Outbox.unsent()[..1]) {}
   _ = tasks.sleep(settling_time)
 }
@@ -112,26 +115,45 @@ pub QueuedScreen is ScreenIo {
 
   // This enters the full screen again after SIGCONT.
   fn wait_for_resize(self) -> ScreenIo.wait_for_resize {
-    with Stdout = QueuedStdout {}, ScreenIo = @screen.io() { ScreenIo.wait_for_resize() }
+    with Stdout = ScreenSwitch { stage: :entering }, ScreenIo = @screen.io() {
+      ScreenIo.wait_for_resize()
+    }
   }
 
+  // For Ctrl-Z, this leaves the full screen, stops the program, and enters again after `fg`.
   fn suspend(self) -> ScreenIo.suspend {
     if not wait_for_terminal() { return :unavailable }
-    with Stdout = QueuedStdout { is_leaving: true }, ScreenIo = @screen.io() { ScreenIo.suspend() }
+    with Stdout = ScreenSwitch { stage: :leaving }, ScreenIo = @screen.io() { ScreenIo.suspend() }
   }
 }
 
-// Leaving the full screen can't be queued, since the program stops straight after its flush.
-type QueuedStdout { is_leaving: Bool = false }
+// Takes the output that switches the full screen off and on, which bypasses `ScreenIo.write`.
+// Leaving can't be queued, since the program is about to stop. Entering has to be, since the
+// terminal may have stalled meanwhile.
+type ScreenSwitch { stage: Stage }
+type Stage = leaving | entering
 
-QueuedStdout is Stdout {
+ScreenSwitch is Stdout {
   forward write_unbuffered
 
   fn write(self, bytes: [u8]) {
-    if @is_leaving { Stdout.write(bytes) } else { Outbox.add(bytes) }
+    match @stage {
+      :leaving => Stdout.write(bytes)
+      :entering => Outbox.add(bytes)
+    }
   }
 
   fn flush(edit self) -> Stdout.flush {
-    if replace(edit @is_leaving, false) { Stdout.flush() } else { :done }
+    match @stage {
+      :leaving => @finish_leaving()
+      :entering => :done
+    }
   }
+}
+
+// A suspend leaves and enters in one call. It stops the program straight after its first flush, so
+// that's the only sign that whatever it writes next is on the way back in.
+fn ScreenSwitch.finish_leaving(edit self) -> Stdout.flush {
+  @stage = :entering
+  Stdout.flush()
 }
