@@ -2,6 +2,7 @@
 import io
 import ./plain_file
 import ./save
+import ./symlinks
 
 const max_letters = 2000
 const byte_order_mark = "\u{feff}"
@@ -32,12 +33,21 @@ fn parse(contents: [u8]) -> Letter fails Refusal {
   letter
 }
 
-pub fn read(file: Path) -> Letter fails Refusal {
-  if save.is_link_out(file) { fail Refusal { reason: save.link_out_reason } }
-  if save.is_at(file) {
+// Refuses a link out of the save's folder, and the save itself by any name.
+fn check_path(file: Path) fails Refusal {
+  folder = (save.folder() catch _ { none }) else return
+  if symlinks.leads_out(file, folder) { fail Refusal { reason: save.link_out_reason } }
+
+  // The game never replaces a save that's a link out or can't be looked up, so those don't count.
+  saved = save.week_file(folder)
+  if symlinks.leads_out(saved, folder) { return }
+  if (io.is_same_file(file, saved) catch _ { false }) {
     fail Refusal { reason: "it's the week's save, which the game changes" }
   }
+}
 
+pub fn read(file: Path) -> Letter fails Refusal {
+  check_path(file)
   contents = plain_file.read(file) catch e {
     reason: Text = match e.reason {
       :not_file => "it isn't a plain file"

@@ -36,25 +36,13 @@ fn Holdings.remember(edit self, week: Week) { @weeks.push(week) }
 fn Holdings.knows(self, week: Week) -> Bool { @weeks.has(week) }
 
 // Returns none if there's no home folder.
-fn folder() -> Path? {
+pub fn folder() -> Path? {
   settings.path("HOME/.stay-on-the-line") catch e { fail Problem { message: "{e}" } }
 }
 
-fn week_file(place: Path) -> Path { "{place}/week.json" }
+pub fn week_file(place: Path) -> Path { "{place}/week.json" }
 
 pub const link_out_reason = "it's a link out of the save's folder"
-
-// The limits don't let the program follow such a link, so ask this before any other look at a file.
-pub fn is_link_out(file: Path) -> Bool {
-  (folder() is some(place) and symlinks.leads_out(file, place)) catch _ { false }
-}
-
-// Whether this file is the save, by any name. A save that can't be looked up doesn't count, since
-// `read` would refuse it, and so it wouldn't be replaced.
-pub fn is_at(file: Path) -> Bool {
-  saved = week_file((folder() catch _ { none }) else return false)
-  not is_link_out(saved) and (io.is_same_file(file, saved) catch _ { false })
-}
 
 fn encode(week: Week) -> Text {
   // Any week reads back as it was.
@@ -67,8 +55,9 @@ fn encode(week: Week) -> Text {
 fn decode(saved: [u8]) -> Week { json.decode_saved<Week>(saved) }
 
 // Returns none if the file is missing.
-fn contents_of(file: Path) -> List<u8>? fails Problem {
-  if is_link_out(file) {
+fn contents_of(place: Path) -> List<u8>? fails Problem {
+  file = week_file(place)
+  if symlinks.leads_out(file, place) {
     fail Problem { message: "{file.display()}: {link_out_reason}", cause: :link_out }
   }
 
@@ -77,8 +66,9 @@ fn contents_of(file: Path) -> List<u8>? fails Problem {
 
 // Returns none if no week has been saved.
 pub fn read() -> Week? fails Problem {
-  file = week_file(try folder())
-  saved = try contents_of(file)
+  place = try folder()
+  file = week_file(place)
+  saved = try contents_of(place)
   decode(saved) catch _ {
     fail Problem { message: "{file.display()}: it's damaged, or makes no sense" }
   }
@@ -111,7 +101,7 @@ pub fn open() -> Week? fails Problem {
 }
 
 fn has_anothers_week(place: Path) -> Bool {
-  saved = contents_of(week_file(place)) else return false
+  saved = contents_of(place) else return false
   week = decode(saved) catch _ { return false }
   not ThisCopy.knows(week)
 }

@@ -24,6 +24,14 @@ fn joined(start: [Text], path: Str) -> Names {
 
 fn parent_of(path: [Text]) -> Names { path.first_items(max(path.size - 1, 0)) }
 
+fn Bounds.new(folder: Path) -> Bounds {
+  Bounds {
+    folder: io.Folder.open_to_read(folder),
+    written: names_in(folder.display()).filter(name => name != "."),
+    real: names_in(io.real_path(folder)),
+  }
+}
+
 fn Bounds.contains(self, path: [Text]) -> Bool { path.first_items(@real.size) == @real }
 
 // Returns none unless this is a link inside the folder.
@@ -34,11 +42,12 @@ fn Bounds.target_of(self, path: [Text]) -> Text? {
   system.decode_file_name(file_details.link_target_in(@folder, below))
 }
 
-// Walks the path as the system would, but takes each name outside the folder for a plain one.
-fn Bounds.is_left_by(self, path: [Text]) -> Bool {
+// Returns where the folder's links take this path, or none if it meets none of them, or a loop.
+// It walks the path as the system would, but takes each name outside the folder for a plain one.
+fn Bounds.follow_links(self, path: [Text]) -> Names? {
   var at: Names = [], ahead = path.reversed(), links = 0
   while links <= max_links {
-    name = ahead.pop() else return links > 0 and not @contains(at)
+    name = ahead.pop() else return if links > 0 { at } else { none }
     if name == ".." { _ = at.pop() } else if name != "." { at.push(name) }
     if at == @written { at = @real }
     if @target_of(at) is some(target) {
@@ -48,7 +57,7 @@ fn Bounds.is_left_by(self, path: [Text]) -> Bool {
     }
   }
 
-  false
+  none
 }
 
 // Returns the path of this link in the folder, if it's there.
@@ -64,27 +73,28 @@ fn Bounds.find(self, link: unix.Metadata) -> Names? {
   none
 }
 
-fn Bounds.has_link_out(self, file: Path) -> Bool {
-  // The working folder can't be looked up, so a relative path is tried from beside this folder.
-  parent = parent_of(joined(parent_of(@written), file.display()))
-  if @is_left_by(parent) { return true }
-
-  last = file_details.metadata(file, false) else return false
-  if last.kind is not :link { return false }
+// If the file's last name is a link, returns a path to follow it by. That's the link's own if it's
+// in the folder, and otherwise its target's.
+fn Bounds.last_link(self, file: Path, parent: [Text]) -> Names? {
+  last = try file_details.metadata(file, false)
+  if last.kind is not :link { return none }
   target = system.decode_file_name(file_details.link_target(file))
-  @is_left_by(@find(last) else joined(parent, target))
+  @find(last) else joined(parent, target)
 }
 
-// What can't be looked up doesn't count, and is left for a read to report.
-pub fn leads_out(file: Path, place: Path) -> Bool {
+// The limits don't let the program follow a link out of the save's folder, so ask this before any
+// other look at a file. What can't be looked up doesn't count, and is left for a read to report.
+pub fn leads_out(file: Path, folder: Path) -> Bool {
   {
-    bounds = Bounds {
-      folder: io.Folder.open_to_read(place),
-      written: names_in(place.display()).filter(name => name != "."),
-      real: names_in(io.real_path(place)),
-    }
+    bounds = Bounds.new(folder)
 
-    bounds.has_link_out(file)
+    // The working folder can't be looked up, so a relative path is tried from beside this folder.
+    parent = parent_of(joined(parent_of(bounds.written), file.display()))
+
+    // The parent comes first, since even a look at the last name goes through it.
+    if bounds.follow_links(parent) is some(end) and not bounds.contains(end) { return true }
+    link = bounds.last_link(file, parent) else return false
+    bounds.follow_links(link) is some(end) and not bounds.contains(end)
   } catch _ {
     false
   }
