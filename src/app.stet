@@ -4,16 +4,17 @@ import ./game { Game }
 import ./output { Flow }
 import ./own_letter { Letter }
 import ./save
+import ./save_file { Problem }
 import ./week { Week }
 
 // The single call that the title screen offers, and why `w` couldn't open the week, if it has
 // tried.
-pub data Title { line: LineNumber, own_letter: Letter?, unopened: save.Problem? = none }
+pub data Title { line: LineNumber, own_letter: Letter?, unopened: Problem? = none }
 
 // `call` shows the latest call, or its ending once it's over.
 pub type Screen = title(Title) | week(Week) | call
 
-pub data Unsaved { week: Week, problem: save.Problem }
+pub data Unsaved { week: Week, problem: Problem }
 
 pub type App {
   pub readonly screen: Screen,
@@ -43,7 +44,7 @@ pub fn App.dial_in_week(edit self, week: Week) {
 
 pub fn App.open_week(edit self, title: Title) {
   // A save is never replaced here, whether or not it can be read.
-  claim before save.write(_) { save.read returned none }
+  claim before save.write(_) { save_file.read returned none }
 
   saved = save.open() catch problem {
     @screen = :title(Title { ..title, unopened: problem })

@@ -2,7 +2,7 @@
 import file_details
 import server/scenarios { read_file, set_disk_fault, start_command, write_file }
 import ./machine { on_machine, open_week, press, quit, see, week_in }
-import ./save { save_folder, saved_at, tuesday_save }
+import ./save_file { save_folder, saved_at, tuesday_save }
 
 // Goes straight to this call's screen, and saves nothing.
 pub fn app_showing(take game: Game) -> App { App { screen: :call, latest_call: game } }

@@ -1,7 +1,7 @@
 import system { FakeDisk }
 import ./player { Player, down, left, right, smallest_window, up, usual_window }
 import ./playing { play_ticks }
-import ./save { env_with_home }
+import ./save_file { env_with_home }
 import ./screen_text { screen_words }
 import ./tone { Tone }
 import ./week { week_at }

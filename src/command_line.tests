@@ -3,7 +3,7 @@ import server/scenarios {
   CommandResult, HostProcess, read_file, run_command, start_command, write_file,
 }
 import ./machine { on_machine, press, quit, see }
-import ./save { saved_at }
+import ./save_file { saved_at }
 import ./screen_text { has_words }
 
 fn start_with_letter(contents: Str, arguments: Str, count: Str) -> HostProcess {

@@ -2,7 +2,7 @@
 import io
 import server/scenarios { read_file, set_disk_fault, start_command, write_file }
 import ./machine { on_machine, open_elsewhere, open_week, press, quit, see, shows, week_in }
-import ./save { save_folder, saved_at, tuesday_save }
+import ./save_file { save_folder, saved_at, tuesday_save }
 import ./week { Week }
 
 fn remove_save_folder() {

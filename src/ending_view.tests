@@ -4,7 +4,7 @@ import ./game { delivered_in }
 import ./night { Night }
 import ./player { Player, smallest_window, up, usual_window }
 import ./playing { play_ticks, play_to_end }
-import ./save { env_with_home }
+import ./save_file { env_with_home }
 import ./screen_text { has_words, panel_words, screen_words }
 import ./week { week_with }
 

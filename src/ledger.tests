@@ -5,7 +5,7 @@ import ./night { Night }
 import ./player { Player, smallest_window }
 import ./playing { announce_at }
 import ./report
-import ./save { env_with_home }
+import ./save_file { env_with_home }
 import ./tone { Tone }
 
 with Env = env_with_home(), Fs, Disk, FileInfo, FileControl = FakeDisk.new()

@@ -65,7 +65,7 @@ fn main() -> u8 {
   }
 
   // Nothing but saving the week changes a file, though opening it makes and locks its folder.
-  claim never uses files except [files.read, save.write, save.lock_folder]
+  claim never uses files except [files.read, save.write, save.make_and_lock]
 
   options = cli.read<Options>("stay-on-the-line") catch e { return cli.report(e) }
   var letter: Letter? = none

@@ -4,7 +4,7 @@ import sockets { FakeSignals }
 import system { FakeDisk, FakeLog, FakeStdin, FakeStdout }
 import unix { FakeTerminal }
 import ./main
-import ./save { env_with_home }
+import ./save_file { env_with_home }
 import ./screen_text { emulated_screen, has_words, screen_words }
 import ./week { Week }
 
@@ -109,7 +109,7 @@ fn press(keys: Str, then_wait: Duration = 1ms) {
 fn picture() -> Text { emulated_screen(Stdout.out) }
 
 fn saved() -> Week {
-  (save.read() catch _ { none }) else panic("there's no save")
+  (save_file.read() catch _ { none }) else panic("there's no save")
 }
 
 // Mabel has 84 letters from 20.0 until 20.4.

@@ -1,7 +1,7 @@
 // Reads a letter that the player has written.
 import io
 import ./plain_file
-import ./save
+import ./save_file
 import ./symlinks
 
 const max_letters = 2000
@@ -35,11 +35,11 @@ fn parse(contents: [u8]) -> Letter fails Refusal {
 
 // Refuses a link out of the save's folder, and the save itself by any name.
 fn check_path(file: Path) fails Refusal {
-  folder = (save.folder() catch _ { none }) else return
-  if symlinks.leads_out(file, folder) { fail Refusal { reason: save.link_out_reason } }
+  folder = (save_file.find_folder() catch _ { none }) else return
+  if symlinks.leads_out(file, folder) { fail Refusal { reason: save_file.link_out_reason } }
 
   // The game never replaces a save that's a link out or can't be looked up, so those don't count.
-  saved = save.week_file(folder)
+  saved = save_file.path_in(folder)
   if symlinks.leads_out(saved, folder) { return }
   if (io.is_same_file(file, saved) catch _ { false }) {
     fail Refusal { reason: "it's the week's save, which the game changes" }

@@ -1,7 +1,7 @@
 import io
 import system { FakeDisk }
 import unicode
-import ./save { env_with_home, saved_at }
+import ./save_file { env_with_home, saved_at }
 
 with Env = env_with_home(), Fs, Disk, FileInfo, FileControl = FakeDisk.new()
 

@@ -4,7 +4,7 @@ import extra/tui { Run }
 import ./app { App, Title }
 import ./keys { is_any_pressed, is_pressed, key_help }
 import ./palette { alarm, faint, far_style, near_style, noise_style, strong }
-import ./save
+import ./save_file { Problem }
 import ./widgets { legend }
 
 const instructions: List<Text> = [
@@ -52,9 +52,9 @@ pub fn show(edit app: App, title: Title) {
   if is_pressed(:char('q')) { ui.quit() }
 }
 
-fn why_no_week(problem: save.Problem) {
+fn why_no_week(problem: Problem) {
   match problem.cause {
-    :file => {
+    :inaccessible | :damaged => {
       ui.text("The save can't be read, and has been left as it is.", style: alarm)
       ui.text(problem.message)
       ui.text("To play a week, mend or remove it, and press w again.")

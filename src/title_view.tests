@@ -1,7 +1,8 @@
 import io
 import system { FakeDisk }
 import ./player { Player, smallest_window }
-import ./save { env_with_home, saved_at }
+import ./save
+import ./save_file { env_with_home, saved_at }
 import ./week { Week }
 
 with Env = env_with_home(), Fs, Disk, FileInfo, FileControl = FakeDisk.new()

@@ -3,7 +3,8 @@ import io
 import system { FakeDisk }
 import ./night { Night }
 import ./player { Player, Window, smallest_window, usual_window }
-import ./save { env_with_home, saved_at }
+import ./save
+import ./save_file { env_with_home, saved_at }
 import ./screen_text { panel_words }
 import ./tone { Tone }
 import ./week { week_at }
@@ -52,7 +53,7 @@ test "when saving fails, every screen says so and still fits, until a save works
 
   Fs.free_bytes = 1_000_000
   player.press(" ")
-  expect not player.shows("NOT SAVED") and save.read()?.tonight == (night.next() else :monday)
+  expect not player.shows("NOT SAVED") and save_file.read()?.tonight == (night.next() else :monday)
 }
 
 test "with Caps Lock on, I can steer, pause, hang up, redial and open the week" {

@@ -2,7 +2,8 @@ import system { FakeDisk }
 import ./game { Game }
 import ./player { Player, right, smallest_window, up }
 import ./playing { play_to_end }
-import ./save { env_with_home }
+import ./save
+import ./save_file { env_with_home }
 import ./screen_text { panel_words }
 import ./week { week_at, week_with }
 
@@ -100,12 +101,12 @@ test "a new week, a dial and each way that a call ends are saved at once" {
   var player = Player.at_title(42)
   player.press("w ")
   player.wait(10)
-  expect save.read() == start.after_dial()
+  expect save_file.read() == start.after_dial()
 
   player.resize((columns, 24))
   player.press(keys)
   player.wait(2)
-  expect not player.app.game().is_in_progress() and save.read() == player.app.game().week()
+  expect not player.app.game().is_in_progress() and save_file.read() == player.app.game().week()
   player.press("n ")
-  expect save.read() == player.app.game().week().map(week => week.next())
+  expect save_file.read() == player.app.game().week().map(week => week.next())
 }

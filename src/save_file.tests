@@ -1,5 +1,7 @@
+import file_details
 import system { FakeDisk, FakeEnv }
 import ./night { Night }
+import ./save
 import ./week { week_with }
 
 pub const save_folder = "/home/walter/.stay-on-the-line"
@@ -24,7 +26,7 @@ test "with no save there's no week, and looking makes no file" {
 test "a week reads back as it was saved" {
   night = each(Night.all)
   week = week_with(night, each(0, 12, night.letter_size()), each(0s, 1m))
-  write(week)
+  save.write(week)
   expect read() == week
 }
 
@@ -74,7 +76,7 @@ test "a save that makes no sense is refused" {
 }
 
 test "a save that can't be opened isn't taken for a missing one" {
-  write(Week.new(0))
+  save.write(Week.new(0))
   Fs.denied = [saved_at]
   expect refusal().starts_with("{saved_at}: ")
 }
@@ -90,29 +92,29 @@ test "a huge file, or something that isn't a file, is refused by name" {
 }
 
 test "a write that fails leaves the last save" {
-  write(Week.new(0))
+  save.write(Week.new(0))
   Fs.free_bytes = 0
-  expect write(Week.new(1)) fails Problem { .. }
+  expect save.write(Week.new(1)) fails Problem { .. }
   expect read() == Week.new(0)
 }
 
 test "with no home folder there's no save, and none can be made" {
   Env.vars.clear()
   expect read() is none
-  expect write(Week.new(0)) fails Problem { message: "HOME isn't set", cause: :file }
+  expect save.write(Week.new(0)) fails Problem { message: "HOME isn't set", cause: :inaccessible }
 }
 
 test "a save that has become a link out is neither read nor written" {
-  write(Week.new(0))
+  save.write(Week.new(0))
   io.rename(saved_at, "/home/walter/moved.json")
   file_details.make_symlink("/home/walter/moved.json", saved_at)
   expect read() fails Problem { cause: :link_out, .. }
-  expect write(Week.new(1)) fails Problem { cause: :link_out, .. }
+  expect save.write(Week.new(1)) fails Problem { cause: :link_out, .. }
   expect decode(io.read(saved_at)) == Week.new(0)
 }
 
 test "a save that's a loop of links is refused, but not as a link out" {
   io.make_folders(save_folder)
   file_details.make_symlink(saved_at, saved_at)
-  expect read() fails Problem { cause: :file, .. }
+  expect read() fails Problem { cause: :inaccessible, .. }
 }
