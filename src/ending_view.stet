@@ -49,7 +49,7 @@ fn letter_and_remarks(game: Game, columns: Size, rows: Size) {
   rows_left = rows - remarks.sum(remark => gap + row_count(remark, columns))
   ui.column(height: :fill, gap: gap, () => {
     if panel_rows(letter, columns) <= rows_left { whole_letter(letter) } else { end_of(letter) }
-    for remark in remarks { ui.styled_text([remark], align: :center) }
+    for remark in remarks { ui.text(remark.text, style: remark.style, align: :center) }
   })
 }
 
