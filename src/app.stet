@@ -7,34 +7,36 @@ import ./save
 import ./save_file { Problem }
 import ./week { Week }
 
-// The single call that the title screen offers, and why `w` couldn't open the week, if it has
-// tried.
-pub data Title { line: LineNumber, own_letter: Letter?, unopened: Problem? = none }
-
-// `call` shows the latest call, or its ending once it's over.
-pub type Screen = title(Title) | week(Week) | call
+pub type Screen =
+  | title(unopened: Problem?)  // It says why the week couldn't be opened, if `w` has failed.
+  | week(Week)
+  | call  // The latest call, or its ending once it's over.
 
 pub data Unsaved { week: Week, problem: Problem }
 
 pub type App {
-  pub readonly screen: Screen,
+  pub readonly screen: Screen = :title(none),
+  // The line that the title screen offers, and any letter that the player has given.
+  pub readonly first_line: LineNumber,
+  pub readonly own_letter: Letter?,
   // This outlasts its screen, since it's printed when the program ends.
   pub latest_call: Game? = none,
   // The latest save, if it failed.
   pub readonly unsaved: Unsaved? = none,
 }
+  claim every method except [game] { @own_letter == old @own_letter }
 
-pub fn App.new(line: LineNumber, take own_letter: Letter?) -> App {
-  App { screen: :title(Title { line, own_letter }) }
+pub fn App.new(first_line: LineNumber, take own_letter: Letter?) -> App {
+  App { first_line, own_letter }
 }
 
 // The latest call, for code that only runs once there is one.
 pub fn App.game(self) -> edit Game { @latest_call else panic("no call has been dialed") }
 
-pub fn App.dial_single(edit self, title: Title) {
-  claim @latest_call is some(game) and game.own_letter == title.own_letter
+pub fn App.dial_single(edit self) {
+  claim @latest_call is some(game) and game.own_letter == @own_letter
 
-  @start_call(Game.dial_single(title.line, title.own_letter))
+  @start_call(Game.dial_single(@first_line, @own_letter))
 }
 
 pub fn App.dial_in_week(edit self, week: Week) {
@@ -42,16 +44,16 @@ pub fn App.dial_in_week(edit self, week: Week) {
   @save_call()
 }
 
-pub fn App.open_week(edit self, title: Title) {
+pub fn App.open_week(edit self) {
   // A save is never replaced here, whether or not it can be read.
   claim before save.write(_) { save_file.read returned none }
 
   saved = save.open() catch problem {
-    @screen = :title(Title { ..title, unopened: problem })
+    @screen = :title(problem)
     return
   }
 
-  if saved is some(week) { @screen = :week(week) } else { @set_up_week(Week.new(title.line)) }
+  if saved is some(week) { @screen = :week(week) } else { @set_up_week(Week.new(@first_line)) }
 }
 
 pub fn App.set_up_week(edit self, week: Week) {

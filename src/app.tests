@@ -5,7 +5,9 @@ import ./machine { on_machine, open_week, press, quit, see, week_in }
 import ./save_file { save_folder, saved_at, tuesday_save }
 
 // Goes straight to this call's screen, and saves nothing.
-pub fn app_showing(take game: Game) -> App { App { screen: :call, latest_call: game } }
+pub fn app_showing(take game: Game) -> App {
+  App { screen: :call, first_line: game.line, own_letter: game.own_letter, latest_call: game }
+}
 
 test "however a week's call is ended, it's saved and printed, and the next start goes on from there"
     with scenarios {

@@ -56,12 +56,11 @@ fn main() -> u8 {
   claim own_letter.read.calls.size <= 1
   claim before own_letter.read(_) { run_on_screen never called }
   claim before run_on_screen(opened) {
-    opened.screen is :title(title)
-      and if title.own_letter is some(sent) {
-        any own_letter.read(_) returned letter { letter == sent }
-      } else {
-        own_letter.read never called
-      }
+    if opened.own_letter is some(sent) {
+      any own_letter.read(_) returned letter { letter == sent }
+    } else {
+      own_letter.read never called
+    }
   }
 
   // Nothing but saving the week changes a file, though opening it makes and locks its folder.

@@ -1,7 +1,7 @@
 // The title screen and its keys.
 import extra/term_ui as ui
 import extra/tui { Run }
-import ./app { App, Title }
+import ./app { App }
 import ./keys { is_any_pressed, is_pressed, key_help }
 import ./palette { alarm, faint, far_style, near_style, noise_style, strong }
 import ./save_file { Problem }
@@ -17,7 +17,7 @@ const instructions: List<Text> = [
     + "the meeting pitch, ♥.",
 ]
 
-pub fn show(edit app: App, title: Title) {
+pub fn show(edit app: App, unopened: Problem?) {
   ui.spacer()
   ui.column(gap: 1, padding: (3, 0), () => {
     ui.label("S T A Y   O N   T H E   L I N E", style: far_style, align: :center)
@@ -32,23 +32,23 @@ pub fn show(edit app: App, title: Title) {
     ]
 
     ui.styled_text(logo, align: :center)
-    if title.unopened is some(problem) {
+    if unopened is some(problem) {
       why_no_week(problem)
     } else {
       for paragraph in instructions { ui.text(paragraph) }
     }
 
     legend()
-    if title.own_letter is some(letter) {
+    if app.own_letter is some(letter) {
       count = letter.size.with_noun("letter")
       ui.text("Your own letter will be sent. It has {count}.", style: strong, align: :center)
     }
   })
 
   ui.spacer()
-  key_help([("Space", "dial line {title.line}"), ("w", "a week of calls"), ("q", "quit")])
-  if is_any_pressed([:char(' '), :enter]) { app.dial_single(title) }
-  if is_pressed(:char('w')) { app.open_week(title) }
+  key_help([("Space", "dial line {app.first_line}"), ("w", "a week of calls"), ("q", "quit")])
+  if is_any_pressed([:char(' '), :enter]) { app.dial_single() }
+  if is_pressed(:char('w')) { app.open_week() }
   if is_pressed(:char('q')) { ui.quit() }
 }
 

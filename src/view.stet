@@ -15,7 +15,7 @@ pub fn show(edit app: App) {
   }
 
   match app.screen {
-    :title(title) => title_view.show(edit app, title)
+    :title(unopened) => title_view.show(edit app, unopened)
     :week(week) => week_view.show(edit app, week)
     :call if app.is_in_a_call() => call_view.show(edit app)
     :call => ending_view.show(edit app)
