@@ -142,4 +142,4 @@ The modules are in src/. NOTES.md has the rules that they keep.
 | plain_file, symlinks | They keep the game from reading a pipe, a huge file or a link out of the save's folder. |
 | main | It reads the options, runs the screen and prints the last call. |
 
-A module's tests are in the .tests file of its name. command_line, copies and ledger test the game as a whole. The tests share their helpers through samples, playing, player, machine and screen_text. The scripts in test/ run the built program.
+A module's tests are in the .tests file of its name. command_line, copies and ledger test the game as a whole. The tests share their helpers through samples, playing, player, machine and screen_text, and their home folder through save_file.fakes. The scripts in test/ run the built program.

@@ -1,12 +1,11 @@
-import system { FakeDisk }
 import ./player { Player, down, left, right, smallest_window, up, usual_window }
 import ./playing { play_ticks }
-import ./save_file { env_with_home }
+import ./save_file
 import ./screen_text { screen_words }
 import ./tone { Tone }
 import ./week { week_at }
 
-with Env = env_with_home(), Fs, Disk, FileInfo, FileControl = FakeDisk.new()
+with save_file
 
 // The rows inside the panel of received text, without their spaces.
 fn live_panel(screen: Str) -> List<Text> {

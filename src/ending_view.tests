@@ -1,14 +1,13 @@
-import system { FakeDisk }
 import ./bands
 import ./game { delivered_in }
 import ./night { Night }
 import ./player { Player, smallest_window, up, usual_window }
 import ./playing { play_ticks, play_to_end }
-import ./save_file { env_with_home }
+import ./save_file
 import ./screen_text { has_words, panel_words, screen_words }
 import ./week { week_with }
 
-with Env = env_with_home(), Fs, Disk, FileInfo, FileControl = FakeDisk.new()
+with save_file
 
 // What it shows
 

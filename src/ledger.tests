@@ -1,14 +1,13 @@
 // Plays drawn weeks through the screens, and compares them with a slow model.
-import system { FakeDisk }
 import ./bands
 import ./night { Night }
 import ./player { Player, smallest_window }
 import ./playing { announce_at }
 import ./report
-import ./save_file { env_with_home }
+import ./save_file
 import ./tone { Tone }
 
-with Env = env_with_home(), Fs, Disk, FileInfo, FileControl = FakeDisk.new()
+with save_file
 
 // The week as a player would keep it on paper, from the rules alone.
 type Ledger {

@@ -1,9 +1,8 @@
 import io
-import system { FakeDisk }
 import unicode
-import ./save_file { env_with_home, saved_at }
+import ./save_file { saved_at }
 
-with Env = env_with_home(), Fs, Disk, FileInfo, FileControl = FakeDisk.new()
+with save_file
 
 // The letter in mine.txt, or why it's refused.
 fn verdict() -> Text {

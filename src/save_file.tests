@@ -1,18 +1,9 @@
 import file_details
-import system { FakeDisk, FakeEnv }
 import ./night { Night }
 import ./save
 import ./week { week_with }
 
-pub const save_folder = "/home/walter/.stay-on-the-line"
-pub const saved_at = "/home/walter/.stay-on-the-line/week.json"
-
-pub const tuesday_save = `{"tonight":"tuesday","received":12,"night_ticks":[1070,30,0,0,0],`
-  + `"dials":2,"credit_ticks":3000,"next_line":0,"best_ticks":null}`
-
-pub fn env_with_home() -> FakeEnv { FakeEnv { vars: Map.of_pairs([("HOME", "/home/walter")]) } }
-
-with Env = env_with_home(), Fs, Disk, FileInfo, FileControl = FakeDisk.new()
+with save_file
 
 fn refusal() -> Text {
   _ = read() catch e { return e.message }

@@ -1,11 +1,10 @@
 import io
-import system { FakeDisk }
 import ./player { Player, smallest_window }
 import ./save
-import ./save_file { env_with_home, saved_at }
+import ./save_file { saved_at }
 import ./week { Week }
 
-with Env = env_with_home(), Fs, Disk, FileInfo, FileControl = FakeDisk.new()
+with save_file
 
 test "the instructions fit, and the clock doesn't start until Space is pressed" {
   var player = Player.at_title(7, smallest_window)

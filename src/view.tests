@@ -1,15 +1,14 @@
 // Tests of what holds on every screen.
 import io
-import system { FakeDisk }
 import ./night { Night }
 import ./player { Player, Window, smallest_window, usual_window }
 import ./save
-import ./save_file { env_with_home, saved_at }
+import ./save_file { saved_at }
 import ./screen_text { panel_words }
 import ./tone { Tone }
 import ./week { week_at }
 
-with Env = env_with_home(), Fs, Disk, FileInfo, FileControl = FakeDisk.new()
+with save_file
 
 // Starts afresh and types these keys, and returns the screen a moment later, and whether it quit.
 fn after_typing(size: Window, keys: Str) -> (Text, Bool) {

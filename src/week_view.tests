@@ -1,13 +1,12 @@
-import system { FakeDisk }
 import ./game { Game }
 import ./player { Player, right, smallest_window, up }
 import ./playing { play_to_end }
 import ./save
-import ./save_file { env_with_home }
+import ./save_file
 import ./screen_text { panel_words }
 import ./week { week_at, week_with }
 
-with Env = env_with_home(), Fs, Disk, FileInfo, FileControl = FakeDisk.new()
+with save_file
 
 test "w starts a week on the title screen's line, and only n leads back to it from an ending" {
   var player = Player.at_title(9999, smallest_window)
